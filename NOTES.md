@@ -1,0 +1,19 @@
+# Notes
+
+## Open questions about the spec
+- **What is "the stated tolerance"?** The spec gives none. It is 0.01%, and the screen states it.
+- **Where does a drain lead?** Here every drain is piped to the tailwater, the water downstream of
+  the dam. So what it takes counts as leakage, and ground that is walled in with a drain isn't cut
+  off: it reads the tailwater's level.
+- **Does water "come out" in a drain?** A drain is taken to have a filter that holds the soil back.
+  So the exit gradient is the steepest at the ground's surface, and the steepest into a drain is
+  shown and compared beside it.
+
+## Rules that must always hold
+1. No water crosses a sealed wall, even one that is a single cell thick or runs on a slant.
+2. Results are shown as final only when inflow and outflow agree within the stated tolerance.
+3. Ground cut off from all water is left without a reading, and all other ground has one.
+4. The lines and figures that I see belong to the design that I see, and are what Darcy's law gives.
+5. A design that I saved is never lost or changed unless I say so.
+
+## Other rules
