@@ -1,0 +1,41 @@
+// The grid that the ground is cut into. A cell has the shape of a terminal's character, so the
+// picture is true to scale.
+
+pub const columns = 76
+pub const rows = 12
+
+// In meters.
+pub const cell_width = 1
+pub const cell_height = 2
+
+// Column 0 is the upstream end, and row 0 is just under the surface.
+pub type Column = Int where 0 <= it < columns
+pub type Row = Int where 0 <= it < rows
+
+pub data Spot { column: Column, row: Row }
+
+pub fn Spot.at(column: Column, row: Row) -> Spot { Spot { column, row } }
+
+// A value for each cell.
+pub type Grid<T> { cells: [[T; rows]; columns] }
+
+pub fn Grid.filled<T: Plain>(value: T) -> Grid<T> { Grid { cells: [[value; rows]; columns] } }
+
+pub fn Grid.at<T: Plain>(self, spot: Spot) -> T { @cells[spot.column][spot.row] }
+
+pub fn Grid.set<T: Plain>(edit self, spot: Spot, value: T) { @cells[spot.column][spot.row] = value }
+
+// The cells of the rectangle that has these opposite corners, a column at a time.
+pub fn box(a: Spot, b: Spot) -> List<Spot> {
+  var spots = List<Spot>()
+  for column in min(a.column, b.column)..=max(a.column, b.column) {
+    for row in min(a.row, b.row)..=max(a.row, b.row) { spots.push(Spot { column, row }) }
+  }
+
+  spots
+}
+
+pub const all_spots: List<Spot> = box(Spot.at(0, 0), Spot.at(columns - 1, rows - 1))
+
+expect box(Spot.at(3, 1), Spot.at(2, 1)) == [Spot.at(2, 1), Spot.at(3, 1)]
+expect all_spots.size == columns * rows

@@ -1,0 +1,86 @@
+// Draws the cross section, with a character for each cell.
+import extra/tui { Color, Frame, Style }
+import ./design { Cell, Dam, Design, Level }
+import ./grid { Column, Spot }
+
+// The columns that the scale on the left takes.
+const margin = 4
+
+const row_cm = grid.cell_height * 100
+const sky_rows = design.dam_height_cm / row_cm
+
+pub const width = margin + grid.columns
+pub const height = sky_rows + grid.rows
+
+const sky_color: Color = :rgb(18, 22, 30)
+const water_color: Color = :rgb(38, 104, 176)
+const concrete_color: Color = :rgb(176, 178, 182)
+
+const eighths = [" ", "▁", "▂", "▃", "▄", "▅", "▆", "▇", "█"]
+
+// One character of the picture.
+pub data Tile { glyph: Str, ink: Color, paper: Color }
+
+pub fn Tile.style(self) -> Style { Style { color: @ink, background: @paper } }
+
+// Each material has a faint pattern as well as a color, for terminals that show no colors.
+pub fn material_tile(cell: Cell) -> Tile {
+  match (cell.work, cell.soil) {
+    (:wall, _) => Tile { glyph: "█", ink: :rgb(226, 228, 232), paper: :rgb(226, 228, 232) }
+    (:drain, _) => Tile { glyph: "◎", ink: :rgb(220, 255, 235), paper: :rgb(16, 132, 96) }
+    (:nothing, :gravel) => Tile { glyph: "o", ink: :rgb(104, 104, 100), paper: :rgb(82, 82, 80) }
+    (:nothing, :sand) => Tile { glyph: " ", ink: :rgb(130, 104, 56), paper: :rgb(112, 88, 44) }
+    (:nothing, :silt) => Tile { glyph: "-", ink: :rgb(92, 90, 54), paper: :rgb(66, 66, 36) }
+    (:nothing, :clay) => Tile { glyph: "=", ink: :rgb(122, 62, 48), paper: :rgb(92, 42, 32) }
+  }
+}
+
+pub fn draw(edit frame: Frame, shown: Design) {
+  draw_scale(edit frame)
+  for column in 0..grid.columns {
+    for story in 0..sky_rows {
+      put(edit frame, column, -1 - story, sky_tile(shown, column, story))
+    }
+  }
+
+  for spot in grid.all_spots {
+    put(edit frame, spot.column, spot.row, material_tile(shown.cells.at(spot)))
+  }
+}
+
+// The rows above the ground are negative.
+fn put(edit frame: Frame, column: Column, row: Int, tile: Tile) {
+  frame.put(margin + column, sky_rows + row, tile.glyph, tile.style())
+}
+
+// Labels every other row with the height of its top edge.
+fn draw_scale(edit frame: Frame) {
+  for row in 1..height by 2 {
+    meters = (sky_rows - row) * grid.cell_height
+    frame.put(0, row, "{meters}▔".pad_start(margin), Style { dim: true })
+  }
+}
+
+// What is above the ground. Story 0 rests on it.
+fn sky_tile(shown: Design, column: Column, story: Int) -> Tile {
+  if is_in_dam(shown.dam, column, story) {
+    return Tile { glyph: "█", ink: concrete_color, paper: concrete_color }
+  }
+
+  water_tile(if column < shown.dam.heel { shown.reservoir } else { shown.tailwater }, story)
+}
+
+// The dam's upstream face is upright, and its downstream face steps back toward the crest.
+fn is_in_dam(dam: Dam, column: Column, story: Int) -> Bool {
+  setback = (dam.toe - dam.heel) * story / sky_rows
+  dam.heel <= column <= dam.toe - setback
+}
+
+fn water_tile(level: Level, story: Int) -> Tile {
+  filled = ((level - story * row_cm) * 8 / row_cm).clamp(0, 8)
+  if filled == 8 {
+    return Tile { glyph: "~", ink: :rgb(52, 120, 192), paper: water_color }
+  }
+
+  Tile { glyph: eighths[filled], ink: water_color, paper: sky_color }
+}
