@@ -25,6 +25,8 @@ pub type Level = Int where 0 <= it <= dam_height_cm
 // The first and last columns that the dam stands on. Each water has at least a column of bed.
 pub data Dam { heel: Column, toe: Column } where 0 < heel <= toe < grid.columns - 1
 
+pub type Water = reservoir | tailwater
+
 pub data Design { cells: Grid<Cell>, dam: Dam, reservoir: Level, tailwater: Level }
 
 // A dam on one soil, with nothing buried.
@@ -48,6 +50,11 @@ pub fn Design.sample() -> Design {
 pub fn Design.is_wall(self, spot: Spot) -> Bool { @cells.at(spot).work is :wall }
 
 pub fn Design.is_drain(self, spot: Spot) -> Bool { @cells.at(spot).work is :drain }
+
+// The water that stands on a column of ground, or none under the dam.
+pub fn Dam.water_over(self, column: Column) -> Water? {
+  if column < @heel { :reservoir } else if column > @toe { :tailwater } else { none }
+}
 
 // Paints the rectangle that has these opposite corners.
 pub fn Design.paint(edit self, corner: Spot, opposite: Spot, brush: Brush) {

@@ -16,6 +16,26 @@ pub data Spot { column: Column, row: Row }
 
 pub fn Spot.at(column: Column, row: Row) -> Spot { Spot { column, row } }
 
+// A cell's four faces, clockwise. Water passes only through faces and never through a corner, which
+// is why a wall that runs on a slant is as tight as an upright one.
+pub table Side | across: Int | down: Int {
+  top          | 0           | -1
+  right        | 1           | 0
+  bottom       | 0           | 1
+  left         | -1          | 0
+}
+
+// The cell on the other side of a face, or none at the edge of the grid.
+pub fn Spot.neighbor(self, side: Side) -> Spot? {
+  claim if result is some(next) { share_a_face(self, next) }
+
+  Spot { column: try Column.of(@column + side.across), row: try Row.of(@row + side.down) }
+}
+
+pub spec fn share_a_face(a: Spot, b: Spot) -> Bool {
+  (a.column - b.column).abs() + (a.row - b.row).abs() == 1
+}
+
 // A value for each cell.
 pub type Grid<T> { cells: [[T; rows]; columns] }
 
