@@ -15,6 +15,15 @@ pub type Work = nothing | wall | drain
 // A cell keeps its soil under a wall or a drain, so that taking those out brings the soil back.
 pub data Cell { soil: Soil, work: Work = :nothing }
 
+// A drain is a trench of gravel with a pipe along its middle.
+pub fn Cell.permeability(self) -> F64 {
+  match @work {
+    :nothing => @soil.permeability
+    :wall => 0.0
+    :drain => Soil.gravel.permeability
+  }
+}
+
 pub type Brush = soil(Soil) | work(Work)
 
 pub const dam_height_cm = 1000
@@ -67,7 +76,13 @@ pub fn Design.paint(edit self, corner: Spot, opposite: Spot, brush: Brush) {
   }
 }
 
-pub fn meters(level: Level) -> F64 { F64(level) / 100.0 }
+// In meters above the ground.
+pub fn Design.level_of(self, water: Water) -> F64 {
+  F64(if water is :reservoir { @reservoir } else { @tailwater }) / 100.0
+}
+
+// How many meters the reservoir is above the tailwater. It's negative if it's below.
+pub fn Design.fall(self) -> F64 { F64(@reservoir - @tailwater) / 100.0 }
 
 test "taking a wall out brings back the soil that was painted around it" {
   spot = Spot.at(5, 5)

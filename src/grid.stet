@@ -16,6 +16,9 @@ pub data Spot { column: Column, row: Row }
 
 pub fn Spot.at(column: Column, row: Row) -> Spot { Spot { column, row } }
 
+// Cells are numbered a column at a time, so that neighbors' numbers differ by at most `rows`.
+pub fn Spot.number(self) -> Size { @column * rows + @row }
+
 // A cell's four faces, clockwise. Water passes only through faces and never through a corner, which
 // is why a wall that runs on a slant is as tight as an upright one.
 pub table Side | across: Int | down: Int {
@@ -23,6 +26,15 @@ pub table Side | across: Int | down: Int {
   right        | 1           | 0
   bottom       | 0           | 1
   left         | -1          | 0
+}
+
+// In meters.
+pub fn Side.length(self) -> F64 {
+  F64(if @across == 0 { cell_width } else { cell_height })
+}
+
+pub fn Side.distance_from_middle(self) -> F64 {
+  F64(if @across == 0 { cell_height } else { cell_width }) / 2.0
 }
 
 // The cell on the other side of a face, or none at the edge of the grid.
@@ -40,6 +52,12 @@ pub spec fn share_a_face(a: Spot, b: Spot) -> Bool {
 pub type Grid<T> { cells: [[T; rows]; columns] }
 
 pub fn Grid.filled<T: Plain>(value: T) -> Grid<T> { Grid { cells: [[value; rows]; columns] } }
+
+pub fn Grid.filled_by<T: Plain>(value_at: fn(Spot) -> T) -> Grid<T> {
+  var filled = Grid.filled(value_at(Spot.at(0, 0)))
+  for spot in all_spots { filled.set(spot, value_at(spot)) }
+  filled
+}
 
 pub fn Grid.at<T: Plain>(self, spot: Spot) -> T { @cells[spot.column][spot.row] }
 

@@ -1,5 +1,6 @@
 // Designs for the tests.
-import ./design { Brush, Dam, Design, Level, Soil }
+import random
+import ./design { Brush, Dam, Design, Soil, Work }
 import ./grid { Column, Row, Spot }
 
 // Paints the rectangle between two (column, row) corners.
@@ -28,3 +29,40 @@ pub fn pocket() -> Design {
 }
 
 pub const pocket_middle = Spot.at(12, 5)
+
+// A design with layers, blocks and specks of every material. In some the walls leave the ground
+// open, and in others they cut it into many pockets.
+pub fn scribble(seed: u64) -> Design {
+  var dice = random.new(seed), plan = Design.on(Soil.all[dice.below(4)])
+  heel = 1 + dice.below(grid.columns - 2)
+  plan.dam = Dam { heel, toe: heel + dice.below(grid.columns - 1 - heel) }
+  plan.reservoir = 50 * dice.below(21)
+  plan.tailwater = 50 * dice.below(21)
+
+  for _ in 0..dice.below(12) {
+    (from, to) = (any_spot(edit dice), any_spot(edit dice))
+    match dice.below(4) {
+      0 => plan.paint(from, Spot { ..to, row: from.row }, :work(:wall))
+      1 => plan.paint(from, Spot { ..to, column: from.column }, :work(:wall))
+      else => plan.paint(from, to, :soil(Soil.all[dice.below(4)]))
+    }
+  }
+
+  specks: [(Brush, Int); 4] = [
+    (:soil(:gravel), 300),
+    (:soil(:clay), 300),
+    (:work(:drain), 8),
+    (:work(:wall), 400),
+  ]
+  for (brush, most) in specks {
+    if dice.below(2) == 0 { continue }
+    for _ in 0..dice.below(most) {
+      spot = any_spot(edit dice)
+      plan.paint(spot, spot, brush)
+    }
+  }
+
+  plan
+}
+
+fn any_spot(edit dice: random.Rng) -> Spot { grid.all_spots[dice.below(grid.all_spots.size)] }

@@ -2,7 +2,6 @@
 import extra/term_ui as ui
 import extra/tui { Style }
 import ./app { App }
-import ./design
 import ./picture
 
 // This runs again after every key, so it changes the state only inside a handler.
@@ -15,8 +14,8 @@ pub fn show(edit state: App) {
 }
 
 fn title_line(state: App) {
-  reservoir = design.meters(state.design.reservoir).to_fixed(1)
-  tailwater = design.meters(state.design.tailwater).to_fixed(1)
+  reservoir = state.design.level_of(:reservoir).to_fixed(1)
+  tailwater = state.design.level_of(:tailwater).to_fixed(1)
   ui.row(gap: 2, () => {
     ui.label("Seepage", style: Style { bold: true }, width: :fill)
     ui.label("reservoir {reservoir} m")

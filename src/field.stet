@@ -1,0 +1,109 @@
+// Settles the pressure across the grid, by Darcy's law and the rule that each cell passes on all
+// the water that it takes in.
+import ./design { Design, Water }
+import ./grid { Grid, Side, Spot }
+import ./network { Network, Share }
+import ./reach
+
+// What a standpipe in a cell would show.
+pub type Reading =
+  | dry                // a wall, or ground that is cut off from all water
+  | level_with(Water)  // a drain, or ground that only one water reaches
+  | between(Share)
+
+fn Reading.share(self) -> Share? {
+  match self {
+    :dry => none
+    :level_with(water) => Share.all_from(water)
+    :between(share) => share
+  }
+}
+
+// What lies on the other side of a cell's face.
+pub type Beyond = sealed | water(Water) | cell(Spot)
+
+pub fn beyond(plan: Design, spot: Spot, side: Side) -> Beyond {
+  if plan.is_wall(spot) { return :sealed }
+  if spot.neighbor(side) is some(next) {
+    return if plan.is_wall(next) { :sealed } else { :cell(next) }
+  }
+
+  if side is :top and plan.dam.water_over(spot.column) is some(water) { return :water(water) }
+  :sealed  // by the dam, the bedrock or an end of the section
+}
+
+// The flow through a face for each meter of head across it, in m³ a second for a meter of dam.
+fn conductance(plan: Design, spot: Spot, side: Side) -> F64 {
+  match beyond(plan, spot, side) {
+    :sealed => 0.0
+    :water(_) => 1.0 / resistance(plan, spot, side)
+    :cell(next) => 1.0 / (resistance(plan, spot, side) + resistance(plan, next, side))
+  }
+}
+
+// From the middle of a cell to one of its faces.
+fn resistance(plan: Design, spot: Spot, side: Side) -> F64 {
+  side.distance_from_middle() / (side.length() * plan.cells.at(spot).permeability())
+}
+
+pub type Field { pub readonly plan: Design, readings: Grid<Reading> }
+
+pub fn settle(plan: Design) -> Field {
+  (upstream, downstream) = (reach.reached_by(plan, :reservoir), reach.reached_by(plan, :tailwater))
+  shares = network_of(plan, upstream.intersection(downstream)).solve()
+  readings = Grid.filled_by(spot => match (upstream.has(spot), downstream.has(spot)) {
+    (false, false) => Reading.dry
+    (true, false) => :level_with(:reservoir)
+    (false, true) => :level_with(:tailwater)
+    (true, true) if plan.is_drain(spot) => :level_with(:tailwater)
+    (true, true) => :between(shares[spot.number()] else panic("wet ground wasn't in the network"))
+  })
+
+  Field { plan, readings }
+}
+
+// Joins up the ground that both waters reach. A drain stands in for the tailwater.
+fn network_of(plan: Design, wet: Set<Spot>) -> Network {
+  var joined = Network.new(grid.all_spots.size)
+  for spot in wet {
+    if plan.is_drain(spot) { continue }
+    node = spot.number()
+    for side in Side.all {
+      link = conductance(plan, spot, side)
+      match beyond(plan, spot, side) {
+        :sealed => {}
+        :water(water) => joined.feed(node, water, link)
+        :cell(next) if plan.is_drain(next) => joined.feed(node, :tailwater, link)
+        :cell(next) => if node < next.number() { joined.join(node, next.number(), link) }
+      }
+    }
+  }
+
+  joined
+}
+
+// The height above the ground's surface to which water would rise from this cell, in meters.
+pub fn Field.head(self, spot: Spot) -> F64? {
+  match @readings.at(spot) {
+    :dry => none
+    :level_with(water) => @plan.level_of(water)
+    :between(share) => @plan.level_of(:tailwater) + @plan.fall() * share.reservoir
+  }
+}
+
+// The water that leaves a cell through a face for each meter by which the reservoir is above the
+// tailwater, in m³ a second for a meter of dam. It's negative where water comes in.
+pub fn Field.unit_flow(self, spot: Spot, side: Side) -> F64 {
+  there: Reading = match beyond(@plan, spot, side) {
+    :sealed => return 0.0
+    :water(water) => :level_with(water)
+    :cell(next) => @readings.at(next)
+  }
+
+  // Ground that is cut off has only more of the same beside it.
+  (some(from), some(to)) = (@readings.at(spot).share(), there.share()) else return 0.0
+  conductance(@plan, spot, side) * from.drop_to(to)
+}
+
+// The same, at the design's water levels.
+pub fn Field.flow(self, spot: Spot, side: Side) -> F64 { @unit_flow(spot, side) * @plan.fall() }
