@@ -1,9 +1,9 @@
 // Settles the pressure across the grid, by Darcy's law and the rule that each cell passes on all
 // the water that it takes in.
 import ./design { Design, Water }
-import ./grid { Grid, Side, Spot }
+import ./grid { Grid, Side, Spot, share_a_face }
 import ./network { Network, Share }
-import ./reach
+import ./reach { is_cut_off, is_inlet, is_reach }
 
 // What a standpipe in a cell would show.
 pub type Reading =
@@ -46,20 +46,60 @@ fn resistance(plan: Design, spot: Spot, side: Side) -> F64 {
   side.distance_from_middle() / (side.length() * plan.cells.at(spot).permeability())
 }
 
-pub type Field { pub readonly plan: Design, readings: Grid<Reading> }
+pub type Field {
+  pub readonly plan: Design,
+  readings: Grid<Reading>,
+  upstream: Set<Spot>,
+  downstream: Set<Spot>,
+}
+  claim is_reach(@plan, :reservoir, @upstream) and is_reach(@plan, :tailwater, @downstream)
+  claim every spot: Spot {
+    fits(@readings.at(spot), @upstream.has(spot), @downstream.has(spot))
+  }
+
+// The kind of reading goes by which waters reach the cell.
+spec fn fits(reading: Reading, upstream: Bool, downstream: Bool) -> Bool {
+  match reading {
+    :dry => not upstream and not downstream
+    :level_with(:reservoir) => upstream and not downstream
+    :level_with(:tailwater) => downstream
+    :between(_) => upstream and downstream
+  }
+}
 
 pub fn settle(plan: Design) -> Field {
-  (upstream, downstream) = (reach.reached_by(plan, :reservoir), reach.reached_by(plan, :tailwater))
-  shares = network_of(plan, upstream.intersection(downstream)).solve()
-  readings = Grid.filled_by(spot => match (upstream.has(spot), downstream.has(spot)) {
-    (false, false) => Reading.dry
-    (true, false) => :level_with(:reservoir)
-    (false, true) => :level_with(:tailwater)
-    (true, true) if plan.is_drain(spot) => :level_with(:tailwater)
-    (true, true) => :between(shares[spot.number()] else panic("wet ground wasn't in the network"))
-  })
+  claim result.plan == plan
 
-  Field { plan, readings }
+  upstream = reach.reached_by(plan, :reservoir)
+  downstream = reach.reached_by(plan, :tailwater)
+  shares = network_of(plan, upstream.intersection(downstream)).solve()
+  var readings = Grid.filled(Reading.dry)
+  for column in 0..grid.columns {
+    invariant every spot: Spot {
+      if spot.column < column {
+        fits(readings.at(spot), upstream.has(spot), downstream.has(spot))
+      }
+    }
+
+    for row in 0..grid.rows {
+      invariant every spot: Spot {
+        if spot.comes_before(column, row) {
+          fits(readings.at(spot), upstream.has(spot), downstream.has(spot))
+        }
+      }
+
+      spot = Spot { column, row }
+      readings.set(spot, match (upstream.has(spot), downstream.has(spot)) {
+        (false, false) => :dry
+        (true, false) => :level_with(:reservoir)
+        (false, true) => :level_with(:tailwater)
+        (true, true) if plan.is_drain(spot) => :level_with(:tailwater)
+        (true, true) => :between(shares[spot.number()] else panic("wet ground has no share"))
+      })
+    }
+  }
+
+  Field { plan, readings, upstream, downstream }
 }
 
 // Joins up the ground that both waters reach. A drain stands in for the tailwater.
@@ -84,6 +124,21 @@ fn network_of(plan: Design, wet: Set<Spot>) -> Network {
 
 // The height above the ground's surface to which water would rise from this cell, in meters.
 pub fn Field.head(self, spot: Spot) -> F64? {
+  // A wall has no reading, and nor has ground that is cut off from all water.
+  claim if @plan.is_wall(spot) { result is none }
+  claim if is_cut_off(@plan, :reservoir, spot) and is_cut_off(@plan, :tailwater, spot) {
+    result is none
+  }
+
+  // A water's level can't be felt behind a wall.
+  claim if result is some(height) and is_cut_off(@plan, :reservoir, spot) {
+    identical(height, @plan.level_of(:tailwater))
+  }
+
+  claim if result is some(height) and is_cut_off(@plan, :tailwater, spot) {
+    identical(height, @plan.level_of(:reservoir))
+  }
+
   match @readings.at(spot) {
     :dry => none
     :level_with(water) => @plan.level_of(water)
@@ -91,9 +146,21 @@ pub fn Field.head(self, spot: Spot) -> F64? {
   }
 }
 
+// There is a reading wherever water gets in, and from there on as far as the walls.
+pub proof fn wet_ground_has_a_reading(settled: Field, water: Water, spot: Spot, next: Spot) {
+  claim if is_inlet(settled.plan, water, spot) { settled.head(spot) is not none }
+  claim if settled.head(spot) is not none and share_a_face(spot, next) {
+    settled.plan.is_wall(next) or settled.head(next) is not none
+  }
+}
+
 // The water that leaves a cell through a face for each meter by which the reservoir is above the
 // tailwater, in m³ a second for a meter of dam. It's negative where water comes in.
 pub fn Field.unit_flow(self, spot: Spot, side: Side) -> F64 {
+  // Nothing flows into a wall or out of one.
+  claim if @plan.is_wall(spot) { result == 0.0 }
+  claim if spot.neighbor(side) is some(next) and @plan.is_wall(next) { result == 0.0 }
+
   there: Reading = match beyond(@plan, spot, side) {
     :sealed => return 0.0
     :water(water) => :level_with(water)

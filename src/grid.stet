@@ -19,6 +19,10 @@ pub fn Spot.at(column: Column, row: Row) -> Spot { Spot { column, row } }
 // Cells are numbered a column at a time, so that neighbors' numbers differ by at most `rows`.
 pub fn Spot.number(self) -> Size { @column * rows + @row }
 
+pub spec fn Spot.comes_before(self, column: Int, row: Int) -> Bool {
+  @column < column or (@column == column and @row < row)
+}
+
 // A cell's four faces, clockwise. Water passes only through faces and never through a corner, which
 // is why a wall that runs on a slant is as tight as an upright one.
 pub table Side | across: Int | down: Int {
@@ -52,12 +56,6 @@ pub spec fn share_a_face(a: Spot, b: Spot) -> Bool {
 pub type Grid<T> { cells: [[T; rows]; columns] }
 
 pub fn Grid.filled<T: Plain>(value: T) -> Grid<T> { Grid { cells: [[value; rows]; columns] } }
-
-pub fn Grid.filled_by<T: Plain>(value_at: fn(Spot) -> T) -> Grid<T> {
-  var filled = Grid.filled(value_at(Spot.at(0, 0)))
-  for spot in all_spots { filled.set(spot, value_at(spot)) }
-  filled
-}
 
 pub fn Grid.at<T: Plain>(self, spot: Spot) -> T { @cells[spot.column][spot.row] }
 

@@ -27,6 +27,10 @@ pub spec fn is_sealed_from(plan: Design, water: Water, region: Set<Spot>) -> Boo
   is_walled_in(plan, region) and every spot in region { not is_inlet(plan, water, spot) }
 }
 
+pub spec fn is_cut_off(plan: Design, water: Water, spot: Spot) -> Bool {
+  any region: Set<Spot> { region.has(spot) and is_sealed_from(plan, water, region) }
+}
+
 // None of these cells is a wall, or lies in a region that is sealed from the water.
 pub spec fn is_reachable(plan: Design, water: Water, spots: Set<Spot>) -> Bool {
   (every spot in spots { not plan.is_wall(spot) }) and every region: Set<Spot> {
@@ -36,15 +40,16 @@ pub spec fn is_reachable(plan: Design, water: Water, spots: Set<Spot>) -> Bool {
   }
 }
 
-pub fn reached_by(plan: Design, water: Water) -> Set<Spot> {
-  claim is_reachable(plan, water, result)
-
-  // It gets in at every inlet, and only walls stop it.
-  claim every spot: Spot {
-    if is_inlet(plan, water, spot) { result.has(spot) }
+// These are all the cells that the water gets to: it gets in at every inlet, and only walls stop
+// it.
+pub spec fn is_reach(plan: Design, water: Water, spots: Set<Spot>) -> Bool {
+  is_reachable(plan, water, spots) and is_walled_in(plan, spots) and every spot: Spot {
+    if is_inlet(plan, water, spot) { spots.has(spot) }
   }
+}
 
-  claim is_walled_in(plan, result)
+pub fn reached_by(plan: Design, water: Water) -> Set<Spot> {
+  claim is_reach(plan, water, result)
 
   var reached = inlets(plan, water), waiting = reached.keys()
   while waiting.pop() is some(spot) {
@@ -82,8 +87,7 @@ fn inlets(plan: Design, water: Water) -> Set<Spot> {
 
     for row in 0..grid.rows {
       invariant every spot: Spot {
-        is_passed = spot.column < column or (spot.column == column and spot.row < row)
-        found.has(spot) == (is_passed and is_inlet(plan, water, spot))
+        found.has(spot) == (spot.comes_before(column, row) and is_inlet(plan, water, spot))
       }
 
       spot = Spot { column, row }
