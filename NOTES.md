@@ -17,3 +17,8 @@
 5. A design that I saved is never lost or changed unless I say so.
 
 ## Other rules
+- The ends of the section and the bedrock under it are sealed.
+- The tailwater may be set above the reservoir. The water then runs the other way, and drains feed it.
+- A drain is gravel with a pipe in it. One in the reservoir's bed is a hole in that bed, and leaks like one.
+- Uplift is the whole pressure on the base, including the tailwater's. A wall or slab that hangs from the base passes on the head at its foot, and a wall that stands on the bedrock passes on nothing.
+- Any of the base that rests on cut-off ground is left out of the uplift, and the screen says so.
