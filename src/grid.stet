@@ -32,6 +32,9 @@ pub table Side | across: Int | down: Int {
   left         | -1          | 0
 }
 
+// The side that is so many quarter turns further clockwise.
+pub fn Side.turned(self, turns: Size) -> Side { Side.all[(Int(self) + turns) % 4] }
+
 // In meters.
 pub fn Side.length(self) -> F64 {
   F64(if @across == 0 { cell_width } else { cell_height })

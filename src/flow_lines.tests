@@ -1,0 +1,55 @@
+import ./sketches { full_cutoff, painted, scribble, slanted_cutoff }
+
+fn lines_of(plan: Design) -> List<Line> { trace_all(field.settle(plan)) }
+
+fn Line.end(self) -> Step { @steps.last() else panic("the line is empty") }
+
+fn Line.depth(self) -> F64 {
+  @steps.map(step => F64(step.spot.row) + step.to.y).max() else 0.0
+}
+
+test "under a plain dam the lines are nested, and each comes up where it mirrors its start" {
+  lines = lines_of(Design.on(:sand))
+  expect lines.size == count
+  for at, line in lines {
+    (start, end) = (line.steps[0], line.end())
+    expect (F64(start.spot.column + end.spot.column) + start.from.x + end.to.x - 76.0).abs() < 1e-9
+    if at > 0 { expect line.depth() < lines[at - 1].depth() }
+  }
+}
+
+test "all the lines squeeze through a wall's only gap" {
+  lines = lines_of(painted(full_cutoff(), (35, 7), (35, 7), :work(:nothing)))
+  expect lines.size == count
+  expect lines.all(line => line.steps.any(step => step.spot == Spot.at(35, 7)))
+}
+
+test "a curtain of drains takes every line" {
+  lines = lines_of(painted(Design.on(:silt), (40, 0), (40, 11), :work(:drain)))
+  expect lines.size == count and lines.all(line => line.end().spot.column == 40)
+}
+
+test "still water has no lines" {
+  level = Design { ..Design.sample(), reservoir: 500, tailwater: 500 }
+  expect lines_of(each(level, full_cutoff(), slanted_cutoff())).is_empty()
+}
+
+test "wherever water moves, every line runs unbroken to the tailwater or a drain" (seed: u64) {
+  plan = scribble(seed)
+  settled = field.settle(plan)
+  is_moving = grid.all_spots.any(spot => settled.flow(spot, :top) != 0.0)
+  lines = trace_all(settled)
+  expect lines.size == if is_moving { count } else { 0 }
+
+  for line in lines {
+    end = line.end()
+    expect plan.is_drain(end.spot)
+      or (end.spot.row == 0 and end.to.y == 0.0 and end.spot.column > plan.dam.toe)
+    for at in 1..line.steps.size {
+      (last, next) = (line.steps[at - 1], line.steps[at])
+      expect (F64(last.spot.column - next.spot.column) + last.to.x - next.from.x).abs() < 1e-12
+      expect (F64(last.spot.row - next.spot.row) + last.to.y - next.from.y).abs() < 1e-12
+      expect 0.0 <= next.from.x <= 1.0 and 0.0 <= next.from.y <= 1.0
+    }
+  }
+}
