@@ -14,3 +14,9 @@ test "the first screen shows the dam, its waters and the ground" {
   expect lines[5].contains("~".repeat(28) + "█".repeat(20) + "▄".repeat(28))
   expect lines[17].contains("-".repeat(76))
 }
+
+test "it shows the water's lines, and the figures as final" {
+  screen = screen_after("")
+  expect screen.char_list().count(char => char is '⠁'..='⣿') > 150
+  expect screen.contains("FINAL: inflow") and screen.contains("agree within 0.01%")
+}

@@ -1,0 +1,50 @@
+// The two lines of results under the picture.
+import extra/term_ui as ui
+import extra/tui { Color, Run, Style }
+import ./results { Figures, Results }
+import ./wording { Risk }
+
+table risk_note(risk: Risk) -> (Str, Color) {
+  :safe     => ("safe", :green)
+  :marginal => ("marginal", :yellow)
+  :boiling  => ("soil boils!", :red)
+}
+
+pub fn show(found: Results) {
+  flows = wording.flows(found.balance)
+  figures = found.final else {
+    ui.label("No figures can be given for this design.")
+    ui.label("NOT FINAL: {flows} differ by over {wording.tolerance()}", style: Style {
+      color: :red,
+    })
+
+    return
+  }
+
+  ui.styled_text(figure_runs(figures), wraps: false)
+  ui.styled_text(
+    runs: [
+      Run { text: "FINAL", style: Style { color: :green } },
+      Run { text: ": {flows} agree within {wording.tolerance()}" },
+      Run { text: if figures.drain is none { "" } else { "  Into drains " } },
+      strong(if figures.drain is none { "" } else { wording.gradient(figures.drain) }),
+    ],
+    wraps: false,
+  )
+}
+
+fn figure_runs(figures: Figures) -> List<Run> {
+  (note, color) = risk_note(wording.risk(figures.exit))
+  [
+    Run { text: "Leakage " },
+    strong(wording.amount(figures.leakage)),
+    Run { text: " m³/day/m  Uplift " },
+    strong(wording.uplift(figures.uplift)),
+    Run { text: if figures.uplift.force is none { "" } else { " kN/m" } },
+    Run { text: "  Exit gradient " },
+    strong(wording.gradient(figures.exit)),
+    Run { text: " {note}", style: Style { color } },
+  ]
+}
+
+fn strong(text: Str) -> Run { Run { text, style: Style { bold: true } } }

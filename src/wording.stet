@@ -1,0 +1,42 @@
+// Puts results into words and numbers for the screen.
+import ./results { Balance, Gradient, Uplift }
+
+// Leakage runs from thousands down to millionths, so it's given to three digits, wherever they are.
+pub fn amount(value: F64) -> Text {
+  if value == 0.0 { return "0" }
+  if not value.is_finite() { return "{value}" }
+  magnitude = value.abs().log10().floor().to_int() else panic("a finite number has a magnitude")
+  if magnitude >= -6 { return value.to_fixed(max(2 - magnitude, 0)) }
+  "{(value / 10.0.powi(magnitude)).to_fixed(2)}e{magnitude}"
+}
+
+// A plus marks a force that leaves out some of the base.
+pub fn uplift(push: Uplift) -> Text {
+  force = push.force else return "no reading"
+  "{force.to_fixed(0)}{if push.unread > 0 { "+" } else { "" }}"
+}
+
+pub fn gradient(steepest: Gradient?) -> Text {
+  if steepest is some(found) { found.slope.to_fixed(3) } else { "none" }
+}
+
+// Most soils are lifted at a gradient of about 1, and designers keep below a third of that.
+pub type Risk = safe | marginal | boiling
+
+pub fn risk(exit: Gradient?) -> Risk {
+  slope = exit?.slope else return :safe
+  if slope >= 1.0 { :boiling } else if slope > 1.0 / 3.0 { :marginal } else { :safe }
+}
+
+pub fn flows(balance: Balance) -> Text {
+  "inflow {amount(balance.inflow)} and outflow {amount(balance.outflow)}"
+}
+
+pub fn tolerance() -> Text { "{(results.tolerance * 100.0).to_fixed(2)}%" }
+
+expect [0.0, 1234.5, 31.416, 0.00031416, 3.1416e-9].map(amount)
+  == ["0", "1235", "31.4", "0.000314", "3.14e-9"]
+
+expect uplift(Uplift { force: 98.1, unread: 8 }) == "98+"
+expect uplift(Uplift { force: none, unread: 8 }) == "no reading"
+expect tolerance() == "0.01%"
