@@ -1,0 +1,62 @@
+import ./sketches { painted, walled }
+
+const sand = Design.on(:sand)
+
+// The cursor starts at (47, 0), with the wall's brush.
+fn after(actions: [Action]) -> Editor {
+  var editor = Editor.new(sand)
+  for action in actions { editor.apply(action) }
+  editor
+}
+
+test "one cell is painted and removed" {
+  expect after([:move(:bottom), :paint]).plan() == walled(sand, (47, 1), (47, 1))
+  expect after([:move(:bottom), :paint, :remove]).plan() == sand
+}
+
+test "the pen paints every cell that the cursor passes, until it's lifted" {
+  editor = after([:toggle_pen, :leap(:bottom), :move(:bottom), :toggle_pen, :move(:bottom)])
+  expect editor.plan() == walled(sand, (47, 0), (47, 4))
+}
+
+test "a box is painted once, unless it's canceled" {
+  editor = after([:choose(:soil(:clay)), :toggle_box, :leap(:left), :move(:bottom), :paint])
+  expect editor.plan() == painted(sand, (39, 0), (47, 1), :soil(:clay)) and editor.tool is :single
+  expect after([:toggle_box, :leap(:left), :cancel, :paint]).plan()
+    == walled(sand, (39, 0), (39, 0))
+}
+
+test "a layer runs from end to end, around the walls" {
+  editor = after([:paint, :choose(:soil(:silt)), :toggle_box, :move(:bottom), :paint_layer])
+  expect editor.plan() == walled(painted(sand, (0, 0), (75, 1), :soil(:silt)), (47, 0), (47, 0))
+}
+
+test "the cursor stops at the edges" {
+  expect after(List.filled(9, Action.leap(:right)) + [:move(:top)]).cursor == Spot.at(75, 0)
+}
+
+test "the levels stay between the ground and the crest" {
+  var editor =
+    after(List.filled(4, Action.raise(:reservoir)) + List.filled(2, Action.lower(:tailwater)))
+  expect editor.apply(:raise(:reservoir)) fails Refusal.over_the_crest
+  expect editor.apply(:lower(:tailwater)) fails Refusal.under_the_ground
+  expect editor.plan() == Design { ..sand, reservoir: 1000, tailwater: 0 }
+}
+
+test "the dam's ends follow the cursor, where they can" {
+  expect after([:leap(:right), :set_toe, :set_heel]).plan().dam == Dam { heel: 55, toe: 55 }
+  expect after([:move(:right), :set_heel]) fails Refusal.toe_before_heel
+  expect after(List.filled(6, Action.leap(:left)) + [:set_heel]) fails Refusal.no_bed
+  expect after(List.filled(6, Action.leap(:right)) + [:set_toe]) fails Refusal.no_bed
+}
+
+test "whatever is done, the results are final and belong to the design" (actions: List<Action>) {
+  var editor = Editor.new(Design.sample())
+  for action in actions {
+    editor.apply(action) catch _ {}
+  }
+
+  fresh = Study.of(editor.plan())
+  expect editor.study.results.final is not none
+  expect editor.study.results.final == fresh.results.final and editor.study.lines == fresh.lines
+}
