@@ -1,10 +1,14 @@
-// The state of the interface, and what the user can do to it. It knows nothing about the screen.
+// The state of the interface.
 import ./design { Design }
-import ./study { Study }
+import ./editor { Action, Editor }
 
-// The state is copied for each key, so what's large in it is frozen.
-pub type App { pub readonly study: Frozen<Study> }
+pub data App {
+  editor: Editor = Editor.new(Design.sample()),
+  // A message about the last key, which the next one clears.
+  notice: Text = "",
+}
 
-pub fn App.new() -> App { App { study: Frozen.of(Study.of(Design.sample())) } }
-
-pub fn App.plan(self) -> read Design { @study.settled.plan }
+pub fn App.act(edit self, action: Action) {
+  @notice.clear()
+  @editor.apply(action) catch refusal { @notice = refusal.message }
+}

@@ -26,6 +26,19 @@ pub fn Cell.permeability(self) -> F64 {
 
 pub type Brush = soil(Soil) | work(Work)
 
+pub fn Cell.painted(self, brush: Brush) -> Cell {
+  match brush {
+    :soil(soil) => Cell { ..self, soil }
+    :work(work) => Cell { ..self, work }
+  }
+}
+
+pub fn Cell.name(self) -> Str {
+  if @work is :nothing { @soil.name } else { @work.name }
+}
+
+pub const water_weight = 9.81  // kN for each m³
+
 pub const dam_height_cm = 1000
 
 // The height of a water's surface above the ground, in centimeters.
@@ -67,13 +80,7 @@ pub fn Dam.water_over(self, column: Column) -> Water? {
 
 // Paints the rectangle that has these opposite corners.
 pub fn Design.paint(edit self, corner: Spot, opposite: Spot, brush: Brush) {
-  for spot in grid.box(corner, opposite) {
-    cell = @cells.at(spot)
-    @cells.set(spot, match brush {
-      :soil(soil) => Cell { ..cell, soil }
-      :work(work) => Cell { ..cell, work }
-    })
-  }
+  for spot in grid.box(corner, opposite) { @cells.set(spot, @cells.at(spot).painted(brush)) }
 }
 
 // In meters above the ground.

@@ -2,6 +2,7 @@
 import extra/tui { Color, Frame, Style }
 import ./braille
 import ./design { Cell, Dam, Design, Level }
+import ./editor { Editor }
 import ./grid { Column, Grid, Spot }
 import ./study { Study }
 
@@ -18,6 +19,7 @@ const sky_color: Color = :rgb(18, 22, 30)
 const water_color: Color = :rgb(38, 104, 176)
 const concrete_color: Color = :rgb(176, 178, 182)
 const line_color: Color = :rgb(150, 226, 255)
+const selection_color: Color = :rgb(132, 64, 150)
 
 const eighths = [' ', '▁', '▂', '▃', '▄', '▅', '▆', '▇', '█']
 
@@ -38,10 +40,13 @@ pub fn material_tile(cell: Cell) -> Tile {
   }
 }
 
+const cursor_tile = Tile { glyph: '+', ink: :rgb(0, 0, 0), paper: :rgb(255, 214, 64) }
+
 // Ground that is cut off from all water.
 const unread_tile = Tile { glyph: '╳', ink: :rgb(10, 10, 12), paper: :rgb(34, 34, 40) }
 
-pub fn draw(edit frame: Frame, shown: Study) {
+pub fn draw(edit frame: Frame, drawing: Editor) {
+  shown = drawing.study.value
   plan = shown.settled.plan
   draw_scale(edit frame)
   for column in 0..grid.columns {
@@ -50,6 +55,7 @@ pub fn draw(edit frame: Frame, shown: Study) {
     }
   }
 
+  selection = Set.of(grid.box(drawing.anchor(), drawing.cursor))
   dots = line_dots(shown)
   for spot in grid.all_spots {
     var tile = ground_tile(shown, spot)
@@ -57,6 +63,8 @@ pub fn draw(edit frame: Frame, shown: Study) {
       tile = Tile { ..tile, glyph: braille.glyph(dots.at(spot)), ink: line_color }
     }
 
+    if selection.has(spot) { tile = Tile { ..tile, paper: selection_color } }
+    if spot == drawing.cursor { tile = cursor_tile }
     put(edit frame, spot.column, spot.row, tile)
   }
 }

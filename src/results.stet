@@ -1,6 +1,6 @@
 // The figures by which a design is judged, and the check that they have to pass. Each is for one
 // meter of the dam's length.
-import ./design { Design }
+import ./design { Design, water_weight }
 import ./field { Field }
 import ./grid { Column, Side, Spot }
 
@@ -8,7 +8,6 @@ import ./grid { Column, Side, Spot }
 pub const tolerance = 1e-4
 
 const seconds_in_a_day = 86_400.0
-const water_weight = 9.81  // kN for each m³
 
 // In m³ a day. Each is added up by itself, from the faces where water enters or leaves the ground.
 pub data Balance { inflow: F64, outflow: F64 }

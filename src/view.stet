@@ -1,29 +1,106 @@
-// What the screen shows, and what each key does.
+// The screen on which a design is drawn.
 import extra/term_ui as ui
-import extra/tui { Style }
+import extra/tui { Run, Style }
 import ./app { App }
+import ./design { Cell }
+import ./editor { Editor }
+import ./grid
+import ./keys
 import ./picture
 import ./readout
+
+const hints: [List<(Str, Str)>; 2] = [
+  [
+    ("arrows", "move"),
+    ("Space", "paint"),
+    ("x", "remove"),
+    ("p", "pen"),
+    ("b", "box"),
+    ("r", "layer"),
+    ("<>", "dam"),
+  ],
+  [("+-", "reservoir"), ("[]", "tailwater"), ("q", "quit")],
+]
 
 // This runs again after every key, so it changes the state only inside a handler.
 pub fn show(edit state: App) {
   title_line(state)
-  ui.canvas(
-    height: :fixed(picture.height),
-    (edit frame) => picture.draw(edit frame, state.study.value),
-  )
-  readout.show(state.study.results)
-  ui.spacer()
-  if ui.is_pressed(:char('q'), help: "quit") { ui.quit() }
-  ui.key_help()
+  ui.canvas((edit frame) => picture.draw(edit frame, state.editor))
+  readout.show(state.editor.study.results)
+  palette(state.editor)
+  status_line(state)
+  for line in hints { hint_line(line) }
+
+  if ui.is_pressed(:char('q')) { ui.quit() }
+  ui.on_event(event => {
+    state.act(keys.action_for(event) else return false)
+    true
+  })
 }
 
 fn title_line(state: App) {
-  reservoir = state.plan().level_of(:reservoir).to_fixed(1)
-  tailwater = state.plan().level_of(:tailwater).to_fixed(1)
+  plan = state.editor.plan()
   ui.row(gap: 2, () => {
     ui.label("Seepage", style: Style { bold: true }, width: :fill)
-    ui.label("reservoir {reservoir} m")
-    ui.label("tailwater {tailwater} m")
+    ui.label("reservoir {plan.level_of(:reservoir).to_fixed(1)} m")
+    ui.label("tailwater {plan.level_of(:tailwater).to_fixed(1)} m")
   })
+}
+
+fn palette(drawing: Editor) {
+  var runs = List<Run>()
+  for at, brush in keys.brushes {
+    sample = Cell { soil: :sand }.painted(brush)
+    tile = picture.material_tile(sample)
+    runs.push(Run { text: "{tile.glyph}{tile.glyph}", style: tile.style() })
+    runs.push(Run {
+      text: "{at + 1} {sample.name()}",
+      style: Style { reverse: brush == drawing.brush },
+    })
+
+    runs.push(Run { text: "  " })
+  }
+
+  runs.push(Run { text: tool_text(drawing), style: Style { color: :yellow, bold: true } })
+  ui.styled_text(runs, wraps: false)
+}
+
+fn tool_text(drawing: Editor) -> Text {
+  match drawing.tool {
+    :single => ""
+    :pen => "PEN DOWN"
+    :box(corner) => {
+      wide = ((corner.column - drawing.cursor.column).abs() + 1) * grid.cell_width
+      deep = ((corner.row - drawing.cursor.row).abs() + 1) * grid.cell_height
+      "BOX {wide}×{deep} m"
+    }
+  }
+}
+
+fn status_line(state: App) {
+  if state.notice.is_empty() { return ui.label(cursor_text(state.editor)) }
+  ui.label(state.notice, style: Style { color: :yellow })
+}
+
+// What a standpipe at the cursor would show.
+fn cursor_text(drawing: Editor) -> Text {
+  spot = drawing.cursor
+  cell = drawing.plan().cells.at(spot)
+  depth = spot.row * grid.cell_height + grid.cell_height / 2
+  place = "At {spot.column * grid.cell_width} m, {depth} m deep: {cell.name()}"
+  if cell.work is :wall { return "{place}, sealed" }
+  head = drawing.study.settled.head(spot) else return "{place}, cut off from all water, no reading"
+  pressure = design.water_weight * (head + F64(depth))
+  "{place}, head {head.to_fixed(2)} m, pressure {pressure.to_fixed(1)} kPa"
+}
+
+fn hint_line(pairs: [(Str, Str)]) {
+  var runs = List<Run>()
+  for (key, purpose) in pairs {
+    runs.push(Run { text: key, style: Style { color: :cyan } })
+    runs.push(Run { text: " {purpose}  ", style: Style { dim: true } })
+  }
+
+  tui.trim_row_end(edit runs)
+  ui.styled_text(runs, wraps: false)
 }

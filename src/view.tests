@@ -2,8 +2,8 @@
 
 // Returns the text on the screen after these keys are typed.
 fn screen_after(keys: Str) -> Text {
-  var state = App.new(), session = ui.Session.new((80, 24))
-  session.send_keys(keys)
+  var state = App {}, session = ui.Session.new((80, 24))
+  session.send_keys(keys, uses_alt: false)
   frame = session.render((edit provider) => with ui.View = edit provider { show(edit state) })
   frame.text()
 }
@@ -13,10 +13,41 @@ test "the first screen shows the dam, its waters and the ground" {
   expect lines[0].contains("reservoir 8.0 m  tailwater 1.0 m")
   expect lines[5].contains("~".repeat(28) + "█".repeat(20) + "▄".repeat(28))
   expect lines[17].contains("-".repeat(76))
+  expect not lines.any(line => line.contains("…"))
 }
 
 test "it shows the water's lines, and the figures as final" {
   screen = screen_after("")
   expect screen.char_list().count(char => char is '⠁'..='⣿') > 150
   expect screen.contains("FINAL: inflow") and screen.contains("agree within 0.01%")
+}
+
+test "the lines and figures shift with each change" {
+  before = screen_after("").lines().map(line => Text(line))
+  after = screen_after(each(" ", "pjj", "4jjr", "6H ", "L>")).lines().map(line => Text(line))
+  expect after[9..15] != before[9..15] and after[18] != before[18]
+}
+
+test "a wall down to the bedrock stops the water" {
+  screen = screen_after("pJJJJ")
+  expect screen.contains("Leakage 0 m³") and screen.contains("FINAL: inflow 0 and outflow 0")
+  expect not screen.chars.any(char => char is '⠁'..='⣿')
+}
+
+test "ground that's walled in is crossed out, and has no reading" {
+  screen = screen_after("bHJ lkbllllllkx")
+  expect screen.count("╳") == 7 * 2 - 1  // The cursor covers one.
+  expect screen.contains("At 46 m, 3 m deep: sand, cut off from all water, no reading")
+}
+
+test "the cursor reads the head and the pressure" {
+  expect screen_after("pJJJJpl")
+    .contains("At 48 m, 23 m deep: silt, head 1.00 m, pressure 235.4 kPa")
+  expect screen_after("\x1b[B\x1b[1;2D").contains("At 39 m, 3 m deep")
+}
+
+test "the levels are set by keys, and a refusal is explained until the next key" {
+  expect screen_after("+]]").contains("reservoir 8.5 m  tailwater 2.0 m")
+  expect screen_after("-[[[").contains("can't be lower than the ground")
+  expect not screen_after("-[[[j").contains("can't be lower than the ground")
 }

@@ -30,6 +30,8 @@ fn main() {
   terminal = Exec.stream(child, :input) else panic("it has no terminal")
   var screen = tui.Pane.new(80, 24, 0)
   wait_for(terminal, edit screen, "reservoir 8.0 m")
+  terminal.add("pJJJJ".bytes)
+  wait_for(terminal, edit screen, "FINAL: inflow 0 and outflow 0")
   terminal.add("q".bytes)
 
   // Read to the end, since it can't end while the terminal's buffer is full.
