@@ -20,6 +20,8 @@ pub type Action =
   | lower(Water)
   | set_heel
   | set_toe
+  | undo
+  | redo
 
 pub type Tool =
   | single
@@ -32,6 +34,9 @@ pub type Editor {
   pub readonly cursor: Spot = Spot.at(47, 0),
   pub readonly brush: Brush = :work(:wall),
   pub readonly tool: Tool = :single,
+  // The designs that undo and redo lead to, the nearest last.
+  past: List<Frozen<Design>> = [],
+  future: List<Frozen<Design>> = [],
 }
 
 pub fn Editor.new(plan: Design) -> Editor { Editor { study: Frozen.of(Study.of(plan)) } }
@@ -49,6 +54,8 @@ pub table Refusal  | message: Str {
   toe_before_heel  | "The dam's heel has to be upstream of its toe."
   over_the_crest   | "The water can't be higher than the dam."
   under_the_ground | "The water can't be lower than the ground."
+  nothing_to_undo  | "There's nothing to undo."
+  nothing_to_redo  | "There's nothing to redo."
 }
 
 pub fn Editor.apply(edit self, action: Action) {
@@ -66,12 +73,31 @@ pub fn Editor.apply(edit self, action: Action) {
     :lower(water) => @shift_level(water, -level_step_cm)
     :set_heel => @set_dam(@cursor.column, @plan().dam.toe)
     :set_toe => @set_dam(@plan().dam.heel, @cursor.column)
+    :undo => @undo()
+    :redo => @redo()
   }
 }
 
-// Every change to the design comes through here.
+// Every change to the design comes through here, so any of them can be undone.
 fn Editor.change_to(edit self, plan: Design) {
-  if plan != @plan() { @study = Frozen.of(Study.of(plan)) }
+  if plan == @plan() { return }
+  @past.push(Frozen.of(@plan()))
+  @future.clear()
+  @show(plan)
+}
+
+fn Editor.show(edit self, plan: Design) { @study = Frozen.of(Study.of(plan)) }
+
+fn Editor.undo(edit self) {
+  earlier = @past.pop() else fail Refusal.nothing_to_undo
+  @future.push(Frozen.of(@plan()))
+  @show(earlier.value)
+}
+
+fn Editor.redo(edit self) {
+  later = @future.pop() else fail Refusal.nothing_to_redo
+  @past.push(Frozen.of(@plan()))
+  @show(later.value)
 }
 
 // The cursor stops at the edge of the ground.

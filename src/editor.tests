@@ -60,3 +60,31 @@ test "whatever is done, the results are final and belong to the design" (actions
   expect editor.study.results.final is not none
   expect editor.study.results.final == fresh.results.final and editor.study.lines == fresh.lines
 }
+
+test "painting that changes nothing leaves nothing to undo" {
+  expect after([:paint, :paint, :undo]).plan() == sand
+  expect after([:remove, :undo]) fails Refusal.nothing_to_undo
+}
+
+test "a new change ends what could be redone" {
+  expect after([:paint, :undo, :raise(:reservoir), :redo]) fails Refusal.nothing_to_redo
+}
+
+test "undo goes back through every design, and redo comes forward again" (actions: List<Action>) {
+  var editor = Editor.new(sand), seen: List<Design> = [sand]
+  for action in actions {
+    if action is :undo | :redo { continue }
+    editor.apply(action) catch _ {}
+    if seen.last() != editor.plan() { seen.push(editor.plan()) }
+  }
+
+  for plan in reverse seen[..seen.size - 1] {
+    editor.apply(:undo)
+    expect editor.plan() == plan
+  }
+
+  for plan in seen[1..] {
+    editor.apply(:redo)
+    expect editor.plan() == plan
+  }
+}

@@ -50,6 +50,8 @@ fn letter_action(letter: Char) -> Action? {
     'r' => :paint_layer
     'p' => :toggle_pen
     'b' => :toggle_box
+    'u' => :undo
+    'U' => :redo
     '+' | '=' => :raise(:reservoir)
     '-' => :lower(:reservoir)
     ']' => :raise(:tailwater)

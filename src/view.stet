@@ -19,7 +19,7 @@ const hints: [List<(Str, Str)>; 2] = [
     ("r", "layer"),
     ("<>", "dam"),
   ],
-  [("+-", "reservoir"), ("[]", "tailwater"), ("q", "quit")],
+  [("+-", "reservoir"), ("[]", "tailwater"), ("u", "undo"), ("q", "quit")],
 ]
 
 // This runs again after every key, so it changes the state only inside a handler.

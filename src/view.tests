@@ -51,3 +51,7 @@ test "the levels are set by keys, and a refusal is explained until the next key"
   expect screen_after("-[[[").contains("can't be lower than the ground")
   expect not screen_after("-[[[j").contains("can't be lower than the ground")
 }
+
+test "u undoes, and U redoes" {
+  expect screen_after(" +uu") == screen_after("") and screen_after(" +uuU") == screen_after(" ")
+}
