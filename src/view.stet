@@ -8,6 +8,7 @@ import ./grid
 import ./keys
 import ./picture
 import ./readout
+import ./tiles
 
 const hints: [List<(Str, Str)>; 2] = [
   [
@@ -19,18 +20,19 @@ const hints: [List<(Str, Str)>; 2] = [
     ("r", "layer"),
     ("<>", "dam"),
   ],
-  [("+-", "reservoir"), ("[]", "tailwater"), ("u", "undo"), ("q", "quit")],
+  [("+-", "reservoir"), ("[]", "tailwater"), ("u", "undo"), ("v", "view"), ("q", "quit")],
 ]
 
 // This runs again after every key, so it changes the state only inside a handler.
 pub fn show(edit state: App) {
   title_line(state)
-  ui.canvas((edit frame) => picture.draw(edit frame, state.editor))
+  ui.canvas((edit frame) => picture.draw(edit frame, state.editor, state.coloring))
   readout.show(state.editor.study.results)
   palette(state.editor)
   status_line(state)
   for line in hints { hint_line(line) }
 
+  if ui.is_pressed(:char('v')) { state.switch_coloring() }
   if ui.is_pressed(:char('q')) { ui.quit() }
   ui.on_event(event => {
     state.act(keys.action_for(event) else return false)
@@ -42,16 +44,28 @@ fn title_line(state: App) {
   plan = state.editor.plan()
   ui.row(gap: 2, () => {
     ui.label("Seepage", style: Style { bold: true }, width: :fill)
+    if state.coloring is :heads { head_legend() }
     ui.label("reservoir {plan.level_of(:reservoir).to_fixed(1)} m")
     ui.label("tailwater {plan.level_of(:tailwater).to_fixed(1)} m")
   })
+}
+
+fn head_legend() {
+  var runs: List<Run> = [Run { text: "head " }]
+  for band in 0..10 {
+    tile = tiles.head_band(band)
+    runs.push(Run { text: "{tile.glyph}", style: Style { ..tile.style(), color: :white } })
+  }
+
+  runs.push(Run { text: " m" })
+  ui.styled_text(runs, wraps: false)
 }
 
 fn palette(drawing: Editor) {
   var runs = List<Run>()
   for at, brush in keys.brushes {
     sample = Cell { soil: :sand }.painted(brush)
-    tile = picture.material_tile(sample)
+    tile = tiles.material(sample)
     runs.push(Run { text: "{tile.glyph}{tile.glyph}", style: tile.style() })
     runs.push(Run {
       text: "{at + 1} {sample.name()}",

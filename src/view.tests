@@ -55,3 +55,10 @@ test "the levels are set by keys, and a refusal is explained until the next key"
 test "u undoes, and U redoes" {
   expect screen_after(" +uu") == screen_after("") and screen_after(" +uuU") == screen_after(" ")
 }
+
+test "v shows the head in each cell, and none where there's no reading" {
+  screen = screen_after("pJJJJpHHHv")
+  expect screen.lines()[10].contains("8".repeat(47) + "█" + "1".repeat(28))
+  expect screen_after("bHJ lkbllllllkxv").count("╳") == 7 * 2 - 1
+  expect screen_after("vv") == screen_after("")
+}

@@ -1,0 +1,84 @@
+// How each part of the cross section looks. Everything has a pattern as well as a color, for
+// terminals that show no colors.
+import extra/tui { Color, Style }
+import ./design { Cell, Level }
+import ./field { Field }
+import ./grid { Spot }
+
+// One character of the picture.
+pub data Tile { glyph: Char, ink: Color, paper: Color }
+
+pub fn Tile.style(self) -> Style { Style { color: @ink, background: @paper } }
+
+pub const line_color: Color = :rgb(170, 232, 255)
+pub const selection_color: Color = :rgb(132, 64, 150)
+const sky_color: Color = :rgb(18, 22, 30)
+const water_color: Color = :rgb(38, 104, 176)
+const concrete_color: Color = :rgb(176, 178, 182)
+
+pub const concrete = Tile { glyph: '█', ink: concrete_color, paper: concrete_color }
+pub const cursor = Tile { glyph: '+', ink: :rgb(0, 0, 0), paper: :rgb(255, 214, 64) }
+
+const eighths = [' ', '▁', '▂', '▃', '▄', '▅', '▆', '▇', '█']
+
+// A character above the ground that covers the heights from `floor` to `floor + span`, in cm.
+pub fn water(level: Level, floor: Int, span: Int) -> Tile {
+  filled = ((level - floor) * 8 / span).clamp(0, 8)
+  if filled == 8 {
+    return Tile { glyph: '~', ink: :rgb(52, 120, 192), paper: water_color }
+  }
+
+  Tile { glyph: eighths[filled], ink: water_color, paper: sky_color }
+}
+
+pub fn material(cell: Cell) -> Tile {
+  match (cell.work, cell.soil) {
+    (:wall, _) => Tile { glyph: '█', ink: :rgb(226, 228, 232), paper: :rgb(226, 228, 232) }
+    (:drain, _) => Tile { glyph: '◎', ink: :rgb(220, 255, 235), paper: :rgb(16, 132, 96) }
+    (:nothing, :gravel) => Tile { glyph: 'o', ink: :rgb(104, 104, 100), paper: :rgb(82, 82, 80) }
+    (:nothing, :sand) => Tile { glyph: ' ', ink: :rgb(130, 104, 56), paper: :rgb(112, 88, 44) }
+    (:nothing, :silt) => Tile { glyph: '-', ink: :rgb(92, 90, 54), paper: :rgb(66, 66, 36) }
+    (:nothing, :clay) => Tile { glyph: '=', ink: :rgb(122, 62, 48), paper: :rgb(92, 42, 32) }
+  }
+}
+
+// A color for each meter of head. Light and dark alternate, so that their edges read as contours.
+const band_colors: [(u8, u8, u8); 10] = [
+  (14, 30, 74),
+  (24, 58, 118),
+  (16, 66, 92),
+  (24, 102, 104),
+  (34, 84, 50),
+  (88, 112, 40),
+  (100, 82, 24),
+  (148, 92, 28),
+  (124, 50, 24),
+  (160, 44, 44),
+]
+
+pub type Band = Int where 0 <= it < 10
+
+// It shows its whole meters as a faint digit.
+pub fn head_band(band: Band) -> Tile {
+  (red, green, blue) = band_colors[band]
+  Tile {
+    glyph: Char(u8('0' + band)),
+    ink: :rgb(red + 22, green + 22, blue + 22),
+    paper: :rgb(red, green, blue),
+  }
+}
+
+pub type Coloring = soils | heads
+
+pub fn ground(settled: Field, spot: Spot, coloring: Coloring) -> Tile {
+  cell = settled.plan.cells.at(spot)
+  tile = material(cell)
+  if cell.work is not :nothing { return tile }
+  match (settled.head(spot), coloring) {
+    (none, :soils) => Tile { glyph: '╳', ink: :rgb(10, 10, 12), paper: tile.paper }
+    (none, :heads) => Tile { glyph: '╳', ink: :rgb(84, 84, 92), paper: :rgb(24, 24, 28) }
+    (some(_), :soils) => tile
+    // It's rounded as the cursor's reading is, so that still water is one even color.
+    (some(head), :heads) => head_band(head.round_to(2).floor().to_int_clamped(0, 9))
+  }
+}
