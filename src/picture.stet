@@ -1,78 +1,173 @@
-// Draws the cross section, with a character for each cell.
+// Draws the cross section. It grows to fill a large terminal, and follows the cursor in a small
+// one.
 import extra/tui { Frame, Style }
 import ./braille
 import ./design { Dam, Design }
 import ./editor { Editor }
-import ./grid { Column, Grid, Spot }
+import ./flow_lines { Line, Point }
+import ./field { Field }
+import ./grid { Spot }
+import ./results
 import ./study { Study }
+import ./wording
 import ./tiles { Coloring, Tile }
 
 // The columns that the scale on the left takes.
 const margin = 4
 
-const row_cm = grid.cell_height * 100
-const sky_rows = design.dam_height_cm / row_cm
+const sky_rows = design.dam_height_cm / tiles.row_cm
 
-pub const width = margin + grid.columns
-pub const height = sky_rows + grid.rows
+// A character's (x, y), counted from the upstream end of the ground's surface. The sky's y is
+// negative.
+type Place = (Int, Int)
 
-pub fn draw(edit frame: Frame, drawing: Editor, coloring: Coloring) {
-  shown = drawing.study.value
-  plan = shown.settled.plan
-  draw_scale(edit frame)
-  for column in 0..grid.columns {
-    for story in 0..sky_rows {
-      put(edit frame, column, -1 - story, sky_tile(plan, column, story))
-    }
-  }
+// A cell takes `zoom` characters each way, and (0, 0) is at this column and row of the frame.
+data Layout { zoom: Int, column: Int, row: Int }
 
-  selection = Set.of(grid.box(drawing.anchor(), drawing.cursor))
-  dots = line_dots(shown)
-  for spot in grid.all_spots {
-    var tile = tiles.ground(shown.settled, spot, coloring)
-    if dots.at(spot) != 0 and not plan.is_drain(spot) {
-      tile = Tile { ..tile, glyph: braille.glyph(dots.at(spot)), ink: tiles.line_color }
-    }
-
-    if selection.has(spot) { tile = Tile { ..tile, paper: tiles.selection_color } }
-    if spot == drawing.cursor { tile = tiles.cursor }
-    put(edit frame, spot.column, spot.row, tile)
+fn Layout.of(frame: Frame, cursor: Spot) -> Layout {
+  (wide, tall) = (frame.columns - margin, frame.rows)
+  rows = sky_rows + grid.rows
+  zoom = max(min(wide / grid.columns, tall / rows), 1)
+  Layout {
+    zoom,
+    column: margin + offset(wide, grid.columns * zoom, cursor.column * zoom),
+    row: sky_rows * zoom + offset(tall, rows * zoom, (sky_rows + cursor.row) * zoom),
   }
 }
 
-fn line_dots(shown: Study) -> Grid<u8> {
-  var dots = Grid.filled(u8(0))
-  for line in shown.lines {
+// Where something starts so that it's centered, or if it doesn't fit, so that its focus is in view.
+fn offset(room: Int, size: Int, focus: Int) -> Int {
+  if size <= room { (room - size) / 2 } else { (room / 2 - focus).clamp(room - size, 0) }
+}
+
+// The characters that a cell takes.
+fn Layout.places(self, spot: Spot) -> List<Place> {
+  List.filled_by(
+    @zoom * @zoom,
+    at => (spot.column * @zoom + at % @zoom, spot.row * @zoom + at / @zoom),
+  )
+}
+
+fn Layout.put(self, edit frame: Frame, place: Place, tile: Tile) {
+  frame.put(@column + place.0, @row + place.1, "{tile.glyph}", tile.style())
+}
+
+pub fn draw(edit frame: Frame, drawing: Editor, coloring: Coloring) {
+  layout = Layout.of(frame, drawing.cursor)
+  draw_sky(edit frame, layout, drawing.plan())
+  draw_ground(edit frame, layout, drawing, coloring)
+  draw_uplift(edit frame, layout, drawing.study.settled)
+  draw_arrows(edit frame, layout, drawing.study.value, coloring)
+  for corner in [drawing.anchor(), drawing.cursor] {
+    for place in layout.places(corner) { layout.put(edit frame, place, tiles.cursor) }
+  }
+
+  draw_scale(edit frame, layout)
+}
+
+fn draw_sky(edit frame: Frame, layout: Layout, plan: Design) {
+  for x in 0..grid.columns * layout.zoom {
+    level = if x / layout.zoom < plan.dam.heel { plan.reservoir } else { plan.tailwater }
+    for story in 0..sky_rows * layout.zoom {
+      water = tiles.water(level, story, layout.zoom)
+      is_dam = is_in_dam(plan.dam, layout.zoom, x, story)
+      layout.put(edit frame, (x, -1 - story), if is_dam { tiles.concrete } else { water })
+    }
+  }
+}
+
+// The dam's upstream face is upright, and its downstream face steps back toward the crest. Story 0
+// rests on the ground.
+fn is_in_dam(dam: Dam, zoom: Int, x: Int, story: Int) -> Bool {
+  setback = (dam.toe - dam.heel) * story / sky_rows
+  dam.heel * zoom <= x < (dam.toe + 1) * zoom - setback
+}
+
+fn draw_ground(edit frame: Frame, layout: Layout, drawing: Editor, coloring: Coloring) {
+  dots = line_dots(layout, drawing.study.lines)
+  selection = Set.of(grid.box(drawing.anchor(), drawing.cursor))
+  for spot in grid.all_spots {
+    var plain = tiles.ground(drawing.study.settled, spot, coloring)
+    if selection.has(spot) { plain.paper = tiles.selection_color }
+    for place in layout.places(spot) {
+      var tile = copy plain
+      if dots.get(place) is some(found) and not drawing.plan().is_drain(spot) {
+        (tile.glyph, tile.ink) = (braille.glyph(found), tiles.line_color)
+      }
+
+      layout.put(edit frame, place, tile)
+    }
+  }
+}
+
+// A step is drawn only on its own cell's characters, so a line never spills onto a wall.
+fn line_dots(layout: Layout, lines: [Line]) -> Map<Place, u8> {
+  var dots = Map<Place, u8>()
+  for line in lines {
     for step in line.steps {
-      dots.set(step.spot, dots.at(step.spot) | braille.stroke(step.from, step.to))
+      for place in layout.places(step.spot) {
+        found = braille.stroke(layout.within(place, step.from), layout.within(place, step.to))
+        if found != 0 { dots.get_or_insert(place, 0) |= found }
+      }
     }
   }
 
   dots
 }
 
-// The rows above the ground are negative.
-fn put(edit frame: Frame, column: Column, row: Int, tile: Tile) {
-  frame.put(margin + column, sky_rows + row, "{tile.glyph}", tile.style())
-}
-
-// Labels every other row with the height of its bottom edge.
-fn draw_scale(edit frame: Frame) {
-  for row in 0..height by 2 {
-    meters = (sky_rows - row - 1) * grid.cell_height
-    frame.put(0, row, "{meters}_".pad_start(margin), Style { dim: true })
+// Takes a point from its cell's coordinates to those of one of that cell's characters.
+fn Layout.within(self, place: Place, point: Point) -> Point {
+  Point {
+    x: point.x * F64(@zoom) - F64(place.0 % @zoom),
+    y: point.y * F64(@zoom) - F64(place.1 % @zoom),
   }
 }
 
-// What is above the ground. Story 0 rests on it.
-fn sky_tile(shown: Design, column: Column, story: Int) -> Tile {
-  if is_in_dam(shown.dam, column, story) { return tiles.concrete }
-  level = if column < shown.dam.heel { shown.reservoir } else { shown.tailwater }
-  tiles.water(level, story * row_cm, row_cm)
+// A bar chart of the push, along the dam's base.
+fn draw_uplift(edit frame: Frame, layout: Layout, settled: Field) {
+  for column in settled.plan.dam.heel..=settled.plan.dam.toe {
+    under = results.cell_under_base(settled.plan, column) else continue
+    for x in column * layout.zoom..(column + 1) * layout.zoom {
+      layout.put(edit frame, (x, -1), tiles.uplift(settled.head(under)))
+    }
+  }
 }
 
-// The dam's upstream face is upright, and its downstream face steps back toward the crest.
-fn is_in_dam(dam: Dam, column: Column, story: Int) -> Bool {
-  setback = (dam.toe - dam.heel) * story / sky_rows
-  dam.heel <= column <= dam.toe - setback
+// Shows which way each line goes through the surface, and where the water comes out most steeply.
+fn draw_arrows(edit frame: Frame, layout: Layout, shown: Study, coloring: Coloring) {
+  settled = shown.settled
+  for line in shown.lines {
+    for step in line.steps {
+      if step.spot.row != 0 or settled.plan.is_drain(step.spot) { continue }
+      leaving = settled.flow(step.spot, :top)
+      for point in [step.from, step.to] {
+        if point.y != 0.0 or leaving == 0.0 { continue }
+        inside = (point.x * F64(layout.zoom)).floor().to_int_clamped(0, layout.zoom - 1)
+        arrow = Tile {
+          ..tiles.ground(settled, step.spot, coloring),
+          glyph: if leaving > 0.0 { '↑' } else { '↓' },
+          ink: tiles.line_color,
+        }
+
+        layout.put(edit frame, (step.spot.column * layout.zoom + inside, 0), arrow)
+      }
+    }
+  }
+
+  steepest = shown.results.final?.exit else return
+  for (x, y) in layout.places(steepest.spot) {
+    if y == 0 {
+      layout.put(edit frame, (x, y), tiles.steepest_exit(wording.risk(steepest)))
+    }
+  }
+}
+
+// Marks every other edge between rows with its height in meters.
+fn draw_scale(edit frame: Frame, layout: Layout) {
+  for edge in 1 - sky_rows..=grid.rows by 2 {
+    label = "{-edge * grid.cell_height}_".pad_start(margin)
+    frame.put(max(layout.column - margin, 0), layout.row + edge * layout.zoom - 1, label, Style {
+      dim: true,
+    })
+  }
 }

@@ -1,14 +1,8 @@
 // The two lines of results under the picture.
 import extra/term_ui as ui
-import extra/tui { Color, Run, Style }
+import extra/tui { Run, Style }
 import ./results { Figures, Results }
-import ./wording { Risk }
-
-table risk_note(risk: Risk) -> (Str, Color) {
-  :safe     => ("safe", :green)
-  :marginal => ("marginal", :yellow)
-  :boiling  => ("soil boils!", :red)
-}
+import ./wording
 
 pub fn show(found: Results) {
   flows = wording.flows(found.balance)
@@ -34,7 +28,7 @@ pub fn show(found: Results) {
 }
 
 fn figure_runs(figures: Figures) -> List<Run> {
-  (note, color) = risk_note(wording.risk(figures.exit))
+  risk = wording.risk(figures.exit)
   [
     Run { text: "Leakage " },
     strong(wording.amount(figures.leakage)),
@@ -43,7 +37,7 @@ fn figure_runs(figures: Figures) -> List<Run> {
     Run { text: if figures.uplift.force is none { "" } else { " kN/m" } },
     Run { text: "  Exit gradient " },
     strong(wording.gradient(figures.exit)),
-    Run { text: " {note}", style: Style { color } },
+    Run { text: " {risk.note}", style: Style { color: risk.color } },
   ]
 }
 

@@ -4,6 +4,7 @@ import extra/tui { Color, Style }
 import ./design { Cell, Level }
 import ./field { Field }
 import ./grid { Spot }
+import ./wording { Risk }
 
 // One character of the picture.
 pub data Tile { glyph: Char, ink: Color, paper: Color }
@@ -21,15 +22,27 @@ pub const cursor = Tile { glyph: '+', ink: :rgb(0, 0, 0), paper: :rgb(255, 214, 
 
 const eighths = [' ', '▁', '▂', '▃', '▄', '▅', '▆', '▇', '█']
 
-// A character above the ground that covers the heights from `floor` to `floor + span`, in cm.
-pub fn water(level: Level, floor: Int, span: Int) -> Tile {
-  filled = ((level - floor) * 8 / span).clamp(0, 8)
+pub const row_cm = grid.cell_height * 100
+
+// The character that is `story` rows above the ground, where `zoom` rows make a cell's height.
+pub fn water(level: Level, story: Int, zoom: Int) -> Tile {
+  filled = (level * zoom * 8 / row_cm - story * 8).clamp(0, 8)
   if filled == 8 {
     return Tile { glyph: '~', ink: :rgb(52, 120, 192), paper: water_color }
   }
 
   Tile { glyph: eighths[filled], ink: water_color, paper: sky_color }
 }
+
+// A bar in the dam's base, which is full for a head as high as the dam.
+pub fn uplift(head: F64?) -> Tile {
+  meters = head else return Tile { ..concrete, glyph: '?', ink: :rgb(0, 0, 0) }
+  filled =
+    (meters.round_to(2) * 100.0 * 8.0 / F64(design.dam_height_cm)).ceil().to_int_clamped(0, 8)
+  Tile { ..concrete, glyph: eighths[filled], ink: :rgb(214, 96, 40) }
+}
+
+pub fn steepest_exit(risk: Risk) -> Tile { Tile { glyph: '▲', ink: :black, paper: risk.color } }
 
 pub fn material(cell: Cell) -> Tile {
   match (cell.work, cell.soil) {

@@ -1,8 +1,8 @@
 // A Session runs the view with no terminal.
 
 // Returns the text on the screen after these keys are typed.
-fn screen_after(keys: Str) -> Text {
-  var state = App {}, session = ui.Session.new((80, 24))
+fn screen_after(keys: Str, size: (Int, Int) = (80, 24)) -> Text {
+  var state = App {}, session = ui.Session.new(size)
   session.send_keys(keys, uses_alt: false)
   frame = session.render((edit provider) => with ui.View = edit provider { show(edit state) })
   frame.text()
@@ -11,7 +11,8 @@ fn screen_after(keys: Str) -> Text {
 test "the first screen shows the dam, its waters and the ground" {
   lines = screen_after("").lines().map(line => Text(line))
   expect lines[0].contains("reservoir 8.0 m  tailwater 1.0 m")
-  expect lines[5].contains("~".repeat(28) + "█".repeat(20) + "▄".repeat(28))
+  expect lines[5].contains("~".repeat(28) + "▇")
+  expect lines[5].contains("▂" + "▄".repeat(28))
   expect lines[17].contains("-".repeat(76))
   expect not lines.any(line => line.contains("…"))
 }
@@ -61,4 +62,33 @@ test "v shows the head in each cell, and none where there's no reading" {
   expect screen.lines()[10].contains("8".repeat(47) + "█" + "1".repeat(28))
   expect screen_after("bHJ lkbllllllkxv").count("╳") == 7 * 2 - 1
   expect screen_after("vv") == screen_after("")
+}
+
+test "a large terminal gets a larger picture" {
+  lines = screen_after("", (160, 41)).lines().map(line => Text(line))
+  expect lines[9].contains("~".repeat(56) + "█") and lines[34].contains("-".repeat(152))
+}
+
+test "a small terminal keeps the cursor in view" {
+  screen = screen_after(each("", "HHHHHH", "LLLLJJJJ"), (40, 14))
+  expect screen.lines()[1..8].any(line => line.contains("+"))
+}
+
+test "any size can be drawn" (columns: u8, rows: u8) {
+  _ = screen_after("bHJ", (columns, rows / 2))
+}
+
+test "arrows show which way the water goes, and a mark where it comes out most steeply" {
+  surface = Text(screen_after("j").lines()[6])
+  (upstream, some(downstream)) = surface.cut_text("█") else panic("there's no wall")
+  expect upstream.count("↓") == 8 and downstream.contains("↑")
+  expect surface.char_list()[4 + 48] == '▲'
+
+  swapped = Text(screen_after("j" + "-".repeat(15)).lines()[6])
+  expect swapped.char_list()[4 + 27] == '▲' and swapped.char_list()[4 + 48] == '↓'
+}
+
+test "the base shows where its uplift has no reading" {
+  screen = screen_after("pJJJJpHpKKKK")
+  expect screen.lines()[5].contains("?".repeat(7)) and screen.contains("+ kN/m")
 }

@@ -1,4 +1,5 @@
 // Puts results into words and numbers for the screen.
+import extra/tui { Color }
 import ./results { Balance, Gradient, Uplift }
 
 // Leakage runs from thousands down to millionths, so it's given to three digits, wherever they are.
@@ -21,7 +22,11 @@ pub fn gradient(steepest: Gradient?) -> Text {
 }
 
 // Most soils are lifted at a gradient of about 1, and designers keep below a third of that.
-pub type Risk = safe | marginal | boiling
+pub table Risk | note: Str     | color: Color {
+  safe         | "safe"        | :green
+  marginal     | "marginal"    | :yellow
+  boiling      | "soil boils!" | :red
+}
 
 pub fn risk(exit: Gradient?) -> Risk {
   slope = exit?.slope else return :safe
