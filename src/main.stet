@@ -1,4 +1,4 @@
-// seepage
+// seepage [FILE]
 //
 // Shows the water that creeps under a dam, until the user quits.
 import cli
@@ -7,10 +7,14 @@ import screen_io { ScreenIo }
 import terminal
 import extra/term_ui as ui
 import ./app { App }
+import ./shelf
+import ./shelf_file
 import ./view
 
-// Shows the water that creeps under a dam.
-data Options is cli.Cli {}
+// Shows the water that creeps under a dam. Designs are saved in FILE, or else in seepage.json.
+data Options { file: cli.File? }
+
+Options is cli.Cli { file as "FILE" }
 
 // How long the program has to finish after a signal such as SIGTERM.
 const time_to_stop = 5s
@@ -19,10 +23,10 @@ const time_to_stop = 5s
 const screen_options = ui.Options { uses_mouse: false, uses_alt: false }
 
 // Takes over the terminal, runs the view until it ends, and then puts the terminal back.
-fn run_on_screen(edit app: App) -> ui.Ending {
+fn run_on_screen(edit app: App, path: Path) -> ui.Ending {
   (ending, received) = terminal.full_screen(time_to_stop, screen => with ScreenIo = screen.io() {
     ui.run(edit app, screen_options, (edit draft, edit provider) => with ui.View = edit provider {
-      view.show(edit draft)
+      view.show(edit draft, path)
     })
   })
 
@@ -32,9 +36,18 @@ fn run_on_screen(edit app: App) -> ui.Ending {
 }
 
 fn main() -> u8 {
-  _ = cli.read<Options>("seepage") catch e { return cli.report(e) }
-  var app = App {}
-  ending = run_on_screen(edit app) catch e {
+  options = cli.read<Options>("seepage") catch e { return cli.report(e) }
+  path: Path = options.file?.path() else "seepage.json"
+  saved = shelf_file.load(path) catch e {
+    return match e {
+      shelf.Damaged(damage) =>
+        io.report(1, "seepage: that isn't a file of designs: {damage.reason}")
+      io.Error(problem) => io.report(1, "seepage: can't read the saved designs: {problem}")
+    }
+  }
+
+  var app = App.new(saved)
+  ending = run_on_screen(edit app, path) catch e {
     return io.report(1, "seepage: can't use the terminal: {e}")
   }
 

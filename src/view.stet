@@ -3,6 +3,7 @@ import extra/term_ui as ui
 import extra/tui { Run, Style }
 import ./app { App }
 import ./design { Cell }
+import ./dialogs
 import ./editor { Editor }
 import ./grid
 import ./keys
@@ -20,11 +21,18 @@ const hints: [List<(Str, Str)>; 2] = [
     ("r", "layer"),
     ("<>", "dam"),
   ],
-  [("+-", "reservoir"), ("[]", "tailwater"), ("u", "undo"), ("v", "view"), ("q", "quit")],
+  [
+    ("+-", "reservoir"),
+    ("[]", "tailwater"),
+    ("u", "undo"),
+    ("v", "view"),
+    ("s", "save"),
+    ("q", "quit"),
+  ],
 ]
 
 // This runs again after every key, so it changes the state only inside a handler.
-pub fn show(edit state: App) {
+pub fn show(edit state: App, path: Path) {
   title_line(state)
   ui.canvas((edit frame) => picture.draw(edit frame, state.editor, state.coloring))
   readout.show(state.editor.study.results)
@@ -33,21 +41,34 @@ pub fn show(edit state: App) {
   for line in hints { hint_line(line) }
 
   if ui.is_pressed(:char('v')) { state.switch_coloring() }
-  if ui.is_pressed(:char('q')) { ui.quit() }
+  if ui.is_pressed(:char('s')) { state.ask_for_name() }
+  if ui.is_pressed(:char('q')) {
+    if state.has_unsaved_work() { state.question = :quit } else { ui.quit() }
+  }
+
   ui.on_event(event => {
     state.act(keys.action_for(event) else return false)
     true
   })
+
+  dialogs.show(edit state, path)
 }
 
 fn title_line(state: App) {
   plan = state.editor.plan()
   ui.row(gap: 2, () => {
-    ui.label("Seepage", style: Style { bold: true }, width: :fill)
+    ui.label(title(state), style: Style { bold: true }, width: :fill)
     if state.coloring is :heads { head_legend() }
     ui.label("reservoir {plan.level_of(:reservoir).to_fixed(1)} m")
     ui.label("tailwater {plan.level_of(:tailwater).to_fixed(1)} m")
   })
+}
+
+fn title(state: App) -> Text {
+  if state.has_unsaved_work() { return "Seepage (not saved)" }
+  plan = state.editor.plan()
+  matches = state.saved.value.filter(entry => entry.plan == plan)
+  if matches.last() is some(entry) { "Seepage: {entry.name}" } else { "Seepage" }
 }
 
 fn head_legend() {

@@ -1,10 +1,16 @@
 // A Session runs the view with no terminal.
+import system { FakeDisk }
+import ./shelf_file
+
+with Fs, Disk, FileInfo, FileControl = FakeDisk.new()
+
+const path: Path = "designs.json"
 
 // Returns the text on the screen after these keys are typed.
 fn screen_after(keys: Str, size: (Int, Int) = (80, 24)) -> Text {
-  var state = App {}, session = ui.Session.new(size)
+  var state = App.new(shelf_file.load(path)), session = ui.Session.new(size)
   session.send_keys(keys, uses_alt: false)
-  frame = session.render((edit provider) => with ui.View = edit provider { show(edit state) })
+  frame = session.render((edit provider) => with ui.View = edit provider { show(edit state, path) })
   frame.text()
 }
 
@@ -91,4 +97,33 @@ test "arrows show which way the water goes, and a mark where it comes out most s
 test "the base shows where its uplift has no reading" {
   screen = screen_after("pJJJJpHpKKKK")
   expect screen.lines()[5].contains("?".repeat(7)) and screen.contains("+ kN/m")
+}
+
+fn saved_names() -> List<Text> { shelf_file.load(path).designs.keys() }
+
+fn saved_reservoir(name: Str) -> Int? { shelf_file.load(path).designs.get(name)?.reservoir }
+
+test "a design is saved under the name that's typed, or a suggested one" {
+  expect screen_after("+").contains("Seepage (not saved)")
+  expect screen_after("+s quay 1 \r").contains("Seepage: quay 1")
+  expect screen_after("s\r+sx\x1b").contains("Seepage: quay 1")
+  expect saved_names() == ["quay 1", "design 2"]
+}
+
+test "a saved design is replaced only after a yes" {
+  expect screen_after("sa\r+sa\r").contains("Replace?")
+  _ = screen_after("+sa\rn")
+  expect saved_reservoir("a") == 800
+  expect screen_after("+sa\ry").contains("Saved as a.") and saved_reservoir("a") == 850
+}
+
+test "a save that fails says so, and the design still counts as unsaved" {
+  Fs.free_bytes = 0
+  screen = screen_after("+s\r")
+  expect screen.contains("Not saved: ") and screen.contains("Seepage (not saved)")
+}
+
+test "quitting asks only about unsaved work" {
+  expect screen_after("+q").contains("This design isn't saved.")
+  expect not screen_after(each("q", "+uq", "+s\rq", "+qn")).contains("Quit?")
 }

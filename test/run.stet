@@ -32,6 +32,8 @@ fn main() {
   wait_for(terminal, edit screen, "reservoir 8.0 m")
   terminal.add("pJJJJ".bytes)
   wait_for(terminal, edit screen, "FINAL: inflow 0 and outflow 0")
+  terminal.add("scutoff\r".bytes)
+  wait_for(terminal, edit screen, "Saved as cutoff.")
   terminal.add("q".bytes)
 
   // Read to the end, since it can't end while the terminal's buffer is full.

@@ -1,0 +1,41 @@
+// The questions that are asked in a box over the screen.
+import extra/term_ui as ui
+import ./app { App }
+
+pub fn show(edit state: App, path: Path) {
+  question = state.question else return
+  match question {
+    :name_to_save => ui.dialog("name", "Save the design as", () => {
+      if ui.text_input("name", edit state.typed_name, placeholder: state.suggested_name()) {
+        state.save(path, none)
+      }
+
+      if ui.is_pressed(:escape, help: "cancel") { state.question = none }
+      ui.key_help()
+    })
+    :replace(had) => if confirm(
+      edit state,
+      "Replace",
+      "A saved design is named {state.typed_name}.",
+    ) {
+      state.save(path, had.value)
+    }
+    :quit => if confirm(edit state, "Quit", "This design isn't saved.") { ui.quit() }
+  }
+}
+
+// Returns true when the user says yes. Either answer closes the dialog.
+fn confirm(edit state: App, verb: Str, message: Str) -> Bool {
+  var is_confirmed = false
+  ui.dialog(verb, "{verb}?", () => {
+    ui.text(message)
+    is_confirmed = ui.is_pressed(:char('y'), help: verb.lower_ascii())
+    if is_confirmed or ui.is_pressed(:char('n'), help: "go back") or ui.is_pressed(:escape) {
+      state.question = none
+    }
+
+    ui.key_help()
+  })
+
+  is_confirmed
+}
