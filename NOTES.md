@@ -27,3 +27,5 @@
 - q asks before it drops a design that isn't saved. Ctrl-C doesn't ask.
 - Names lose the spaces at their ends, and upper and lower case differ.
 - A damaged file of designs is never written to. The program says what's wrong, and won't start on it.
+- Designs within the tolerance of each other share the mark for best. An uplift that leaves out some of the base gets no mark.
+- Opening a design, or starting a new one, is a change that can be undone. So it doesn't ask first, and q asks only about the design that's on the board.

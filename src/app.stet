@@ -3,19 +3,21 @@ import io
 import unicode
 import ./design { Design }
 import ./editor { Action, Editor }
-import ./field
-import ./results { Results }
 import ./shelf { Shelf }
 import ./shelf_file
+import ./study { Study }
 import ./tiles { Coloring }
 
 // A saved design, with its results.
-pub data Entry { name: Text, plan: Design, results: Results }
+pub data Entry { name: Text, study: Frozen<Study> }
+
+pub fn Entry.plan(self) -> read Design { @study.settled.plan }
 
 // What a dialog is asking.
 pub type Question =
   | name_to_save
   | replace(Frozen<Design>)  // this design, which has the name that was typed
+  | delete(Entry)
   | quit
 
 pub data App {
@@ -23,18 +25,18 @@ pub data App {
   coloring: Coloring = :soils,
   // What the file held when it was last read or written.
   saved: Frozen<List<Entry>> = Frozen.of([]),
+  is_comparing: Bool = false,
+  selected: Size = 0,  // a position in `compared()`
   typed_name: Text = "",
   question: Question? = none,
-  // A message about the last key, which the next one clears.
+  // A message about the last thing that the user did.
   notice: Text = "",
 }
 
 pub fn App.new(saved: Shelf) -> App { App { saved: entries_of(saved) } }
 
 fn entries_of(saved: Shelf) -> Frozen<List<Entry>> {
-  Frozen.of(saved.designs.map((name, plan) => {
-    Entry { name, plan, results: results.measure(field.settle(plan)) }
-  }))
+  Frozen.of(saved.designs.map((name, plan) => Entry { name, study: Frozen.of(Study.of(plan)) }))
 }
 
 pub fn App.act(edit self, action: Action) {
@@ -43,12 +45,13 @@ pub fn App.act(edit self, action: Action) {
 }
 
 pub fn App.switch_coloring(edit self) {
+  @notice.clear()
   @coloring = if @coloring is :soils { :heads } else { :soils }
 }
 
 pub fn App.has_unsaved_work(self) -> Bool {
   plan = @editor.plan()
-  plan != Design.sample() and not @saved.value.any(entry => entry.plan == plan)
+  plan != Design.sample() and not @saved.value.any(entry => entry.plan() == plan)
 }
 
 pub fn App.ask_for_name(edit self) {
@@ -80,4 +83,60 @@ pub fn App.save(edit self, path: Path, expendable: Design?) {
 
   @saved = entries_of(latest)
   @notice = "Saved as {@typed_name}."
+}
+
+// The design that's being drawn, and then those that are saved.
+pub fn App.compared(self) -> List<Entry> {
+  [Entry { name: "(being drawn)", study: @editor.study }] + @saved.value
+}
+
+pub fn App.start_comparing(edit self, path: Path) {
+  (@is_comparing, @selected) = (true, 0)
+  @notice.clear()
+  @reload(path)
+}
+
+pub fn App.stop_comparing(edit self) {
+  @is_comparing = false
+  @notice.clear()
+}
+
+// Another run may have saved or deleted a design.
+fn App.reload(edit self, path: Path) {
+  latest = shelf_file.load(path) catch e {
+    @notice = match e {
+      shelf.Damaged(damage) => "The file is damaged: {damage.reason}"
+      io.Error(problem) => "Can't read the file: {problem}"
+    }
+
+    return
+  }
+
+  @saved = entries_of(latest)
+}
+
+// Puts a design on the drawing board. Undo brings back the one that was there.
+pub fn App.open(edit self, plan: Design) {
+  @stop_comparing()
+  if plan != @editor.plan() and @has_unsaved_work() {
+    @notice = "The last design wasn't saved. Press u to bring it back."
+  }
+
+  @editor.open(plan)
+}
+
+pub fn App.delete(edit self, path: Path, entry: Entry) {
+  latest = shelf_file.set(path, entry.name, none, entry.plan()) catch e {
+    @notice = match e {
+      shelf.Taken(_) => "Not deleted, as another run has just changed it."
+      shelf.Damaged(damage) => "Not deleted, as the file is damaged: {damage.reason}"
+      io.Error(problem) => "Not deleted: {problem}"
+    }
+
+    if e is shelf.Taken(_) { @reload(path) }
+    return
+  }
+
+  @saved = entries_of(latest)
+  @notice = "Deleted {entry.name}."
 }

@@ -20,6 +20,9 @@ pub fn show(edit state: App, path: Path) {
     ) {
       state.save(path, had.value)
     }
+    :delete(entry) => if confirm(edit state, "Delete", "{entry.name} will be gone for good.") {
+      state.delete(path, entry)
+    }
     :quit => if confirm(edit state, "Quit", "This design isn't saved.") { ui.quit() }
   }
 }

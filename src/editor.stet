@@ -78,6 +78,12 @@ pub fn Editor.apply(edit self, action: Action) {
   }
 }
 
+// The pen is lifted, so that the next move doesn't draw on the new design.
+pub fn Editor.open(edit self, plan: Design) {
+  @tool = :single
+  @change_to(plan)
+}
+
 // Every change to the design comes through here, so any of them can be undone.
 fn Editor.change_to(edit self, plan: Design) {
   if plan == @plan() { return }

@@ -52,16 +52,34 @@ fn Layout.put(self, edit frame: Frame, place: Place, tile: Tile) {
   frame.put(@column + place.0, @row + place.1, "{tile.glyph}", tile.style())
 }
 
+// Draws the editor's design, with its cursor and its box.
 pub fn draw(edit frame: Frame, drawing: Editor, coloring: Coloring) {
   layout = Layout.of(frame, drawing.cursor)
-  draw_sky(edit frame, layout, drawing.plan())
-  draw_ground(edit frame, layout, drawing, coloring)
-  draw_uplift(edit frame, layout, drawing.study.settled)
-  draw_arrows(edit frame, layout, drawing.study.value, coloring)
+  selection = Set.of(grid.box(drawing.anchor(), drawing.cursor))
+  draw_section(edit frame, layout, drawing.study.value, coloring, selection)
   for corner in [drawing.anchor(), drawing.cursor] {
     for place in layout.places(corner) { layout.put(edit frame, place, tiles.cursor) }
   }
+}
 
+// Draws a design by itself. If it doesn't all fit, this shows the ground under the dam.
+pub fn draw_study(edit frame: Frame, shown: Study, coloring: Coloring) {
+  dam = shown.settled.plan.dam
+  layout = Layout.of(frame, Spot.at((dam.heel + dam.toe) / 2, 3))
+  draw_section(edit frame, layout, shown, coloring, Set())
+}
+
+fn draw_section(
+  edit frame: Frame,
+  layout: Layout,
+  shown: Study,
+  coloring: Coloring,
+  selection: Set<Spot>,
+) {
+  draw_sky(edit frame, layout, shown.settled.plan)
+  draw_ground(edit frame, layout, shown, coloring, selection)
+  draw_uplift(edit frame, layout, shown.settled)
+  draw_arrows(edit frame, layout, shown, coloring)
   draw_scale(edit frame, layout)
 }
 
@@ -83,15 +101,20 @@ fn is_in_dam(dam: Dam, zoom: Int, x: Int, story: Int) -> Bool {
   dam.heel * zoom <= x < (dam.toe + 1) * zoom - setback
 }
 
-fn draw_ground(edit frame: Frame, layout: Layout, drawing: Editor, coloring: Coloring) {
-  dots = line_dots(layout, drawing.study.lines)
-  selection = Set.of(grid.box(drawing.anchor(), drawing.cursor))
+fn draw_ground(
+  edit frame: Frame,
+  layout: Layout,
+  shown: Study,
+  coloring: Coloring,
+  selection: Set<Spot>,
+) {
+  dots = line_dots(layout, shown.lines)
   for spot in grid.all_spots {
-    var plain = tiles.ground(drawing.study.settled, spot, coloring)
+    var plain = tiles.ground(shown.settled, spot, coloring)
     if selection.has(spot) { plain.paper = tiles.selection_color }
     for place in layout.places(spot) {
       var tile = copy plain
-      if dots.get(place) is some(found) and not drawing.plan().is_drain(spot) {
+      if dots.get(place) is some(found) and not shown.settled.plan.is_drain(spot) {
         (tile.glyph, tile.ink) = (braille.glyph(found), tiles.line_color)
       }
 

@@ -1,18 +1,36 @@
-// The screen on which a design is drawn.
+// The screen on which a design is drawn, and the way to the others.
 import extra/term_ui as ui
 import extra/tui { Run, Style }
 import ./app { App }
+import ./comparison
 import ./design { Cell }
 import ./dialogs
 import ./editor { Editor }
 import ./grid
+import ./hints
 import ./keys
 import ./picture
 import ./readout
 import ./tiles
 
-const hints: [List<(Str, Str)>; 2] = [
-  [
+// This runs again after every key, so it changes the state only inside a handler.
+pub fn show(edit state: App, path: Path) {
+  if state.is_comparing { comparison.show(edit state) } else { drawing_board(edit state, path) }
+  if ui.is_pressed(:char('v')) { state.switch_coloring() }
+  if ui.is_pressed(:char('q')) {
+    if state.has_unsaved_work() { state.question = :quit } else { ui.quit() }
+  }
+
+  dialogs.show(edit state, path)
+}
+
+fn drawing_board(edit state: App, path: Path) {
+  title_line(state)
+  ui.canvas((edit frame) => picture.draw(edit frame, state.editor, state.coloring))
+  readout.show(state.editor.study.results)
+  palette(state.editor)
+  status_line(state)
+  hints.line([
     ("arrows", "move"),
     ("Space", "paint"),
     ("x", "remove"),
@@ -20,38 +38,23 @@ const hints: [List<(Str, Str)>; 2] = [
     ("b", "box"),
     ("r", "layer"),
     ("<>", "dam"),
-  ],
-  [
+    ("u", "undo"),
+  ])
+  hints.line([
     ("+-", "reservoir"),
     ("[]", "tailwater"),
-    ("u", "undo"),
     ("v", "view"),
     ("s", "save"),
+    ("c", "compare"),
     ("q", "quit"),
-  ],
-]
+  ])
 
-// This runs again after every key, so it changes the state only inside a handler.
-pub fn show(edit state: App, path: Path) {
-  title_line(state)
-  ui.canvas((edit frame) => picture.draw(edit frame, state.editor, state.coloring))
-  readout.show(state.editor.study.results)
-  palette(state.editor)
-  status_line(state)
-  for line in hints { hint_line(line) }
-
-  if ui.is_pressed(:char('v')) { state.switch_coloring() }
   if ui.is_pressed(:char('s')) { state.ask_for_name() }
-  if ui.is_pressed(:char('q')) {
-    if state.has_unsaved_work() { state.question = :quit } else { ui.quit() }
-  }
-
+  if ui.is_pressed(:char('c')) { state.start_comparing(path) }
   ui.on_event(event => {
     state.act(keys.action_for(event) else return false)
     true
   })
-
-  dialogs.show(edit state, path)
 }
 
 fn title_line(state: App) {
@@ -67,7 +70,7 @@ fn title_line(state: App) {
 fn title(state: App) -> Text {
   if state.has_unsaved_work() { return "Seepage (not saved)" }
   plan = state.editor.plan()
-  matches = state.saved.value.filter(entry => entry.plan == plan)
+  matches = state.saved.value.filter(entry => entry.plan() == plan)
   if matches.last() is some(entry) { "Seepage: {entry.name}" } else { "Seepage" }
 }
 
@@ -127,15 +130,4 @@ fn cursor_text(drawing: Editor) -> Text {
   head = drawing.study.settled.head(spot) else return "{place}, cut off from all water, no reading"
   pressure = design.water_weight * (head + F64(depth))
   "{place}, head {head.to_fixed(2)} m, pressure {pressure.to_fixed(1)} kPa"
-}
-
-fn hint_line(pairs: [(Str, Str)]) {
-  var runs = List<Run>()
-  for (key, purpose) in pairs {
-    runs.push(Run { text: key, style: Style { color: :cyan } })
-    runs.push(Run { text: " {purpose}  ", style: Style { dim: true } })
-  }
-
-  tui.trim_row_end(edit runs)
-  ui.styled_text(runs, wraps: false)
 }

@@ -127,3 +127,46 @@ test "quitting asks only about unsaved work" {
   expect screen_after("+q").contains("This design isn't saved.")
   expect not screen_after(each("q", "+uq", "+s\rq", "+qn")).contains("Quit?")
 }
+
+// The words of the table's row for a design.
+fn row_for(screen: Str, name: Str) -> List<Text> {
+  line = screen.lines().first_where(line => line.starts_with(name)) else return []
+  line.words().map(word => Text(word))
+}
+
+test "saved designs are compared, and the best of each column is marked" {
+  _ = screen_after("splain\rpJJpswalled\ruuuKKH6pllpsdrained\r")
+  screen = screen_after("c")
+  expect row_for(screen, "plain") == ["plain", "8.0/1.0", "23.5", "678", "0.471", "*none"]
+  expect row_for(screen, "walled").map(word => word.starts_with("*"))
+    == [false, false, true, false, true, true]
+  expect row_for(screen, "drained")[2..] == ["29.3", "*404", "0.141", "0.426"]
+  expect not screen.contains("levels differ") and screen_after("+c").contains("levels differ")
+}
+
+test "a saved design is opened, and undo brings back the one before" {
+  _ = screen_after("++shigh\r")
+  opened = screen_after("-cj\r")
+  expect opened.contains("Seepage: high") and opened.contains("reservoir 9.0 m")
+  expect opened.contains("Press u to bring it back")
+  expect screen_after("-cj\ru").contains("reservoir 7.5 m")
+}
+
+test "a saved design is deleted only after a yes" {
+  _ = screen_after("sa\r+sb\rcdyjjdn")
+  expect saved_names() == ["a", "b"]
+  expect screen_after("cjjdy").contains("Deleted b.") and saved_names() == ["a"]
+  expect screen_after("cjdyc").contains("FINAL")
+    and screen_after("c").contains("No design is saved")
+}
+
+test "a design that another run has changed isn't deleted unseen" {
+  _ = screen_after("sa\r")
+  var state = App.new(shelf_file.load(path))
+  seen = state.compared()[1]
+  _ = screen_after("+sa\ry")
+
+  state.delete(path, seen)
+  expect state.notice.starts_with("Not deleted") and saved_reservoir("a") == 850
+  expect state.compared()[1].plan().reservoir == 850
+}

@@ -1,0 +1,80 @@
+// The screen that sets the saved designs side by side, over a picture of the one that's selected.
+import extra/term_ui as ui
+import extra/tui { Style }
+import ./app { App, Entry }
+import ./hints
+import ./picture
+import ./ranking { Measure }
+
+const leading_columns: List<ui.TableColumn> = [
+  ui.TableColumn { title: "Design" },
+  ui.TableColumn { title: "Levels", width: :fixed(9), align: :right },
+]
+
+const most_rows = 10
+
+pub fn show(edit state: App) {
+  entries = state.compared()
+  ui.label(
+    "Leakage is in m³/day/m, uplift in kN/m and levels in m. * marks the best.",
+    style: Style { dim: true },
+  )
+  state.selected = table_of(entries, state.selected)
+  chosen = entries[state.selected]
+  ui.canvas((edit frame) => picture.draw_study(edit frame, chosen.study.value, state.coloring))
+  ui.label(remark(state, entries), style: Style { color: :yellow })
+  hints.line([
+    ("↑↓", "select"),
+    ("Enter", "open"),
+    ("d", "delete"),
+    ("v", "view"),
+    ("Esc", "back"),
+    ("q", "quit"),
+  ])
+
+  if ui.is_pressed(:char('j')) { state.selected = min(state.selected + 1, entries.size - 1) }
+  if ui.is_pressed(:char('k')) { state.selected = max(state.selected - 1, 0) }
+  if ui.is_pressed(:enter) { state.open(chosen.plan()) }
+  if state.selected > 0 and ui.is_pressed(:char('d')) { state.question = :delete(chosen) }
+  if ui.is_pressed(:escape) or ui.is_pressed(:char('c')) { state.stop_comparing() }
+}
+
+fn table_of(entries: [Entry], selected: Size) -> Size {
+  claim result < entries.size or result == 0
+
+  columns = leading_columns + Measure.all.map(measure => ui.TableColumn {
+    title: measure.title,
+    width: :fixed(12),
+    align: :right,
+  })
+
+  all_results = entries.map(entry => entry.study.results)
+  height: ui.Length = :fixed(1 + min(entries.size, most_rows))
+  ui.table_list("designs", columns, entries.size, selected, height: height, (row, column) => {
+    entry = entries[row]
+    match column {
+      0 => ui.label(entry.name)
+      1 => ui.label(levels(entry), align: :right)
+      else => {
+        measure = Measure.all[column - leading_columns.size]
+        is_best = entries.size > 1 and measure.is_best(entry.study.results, all_results)
+        text = "{if is_best { "*" } else { "" }}{measure.text_for(entry.study.results)}"
+        ui.label(text, style: Style { color: if is_best { :green } else { :usual } }, align: :right)
+      }
+    }
+  })
+}
+
+fn levels(entry: Entry) -> Text {
+  "{entry.plan().level_of(:reservoir).to_fixed(1)}/{entry.plan().level_of(:tailwater).to_fixed(1)}"
+}
+
+fn remark(state: App, entries: [Entry]) -> Str {
+  if not state.notice.is_empty() { return state.notice }
+  if entries.size == 1 {
+    return "No design is saved yet. Go back, and press s to save one."
+  }
+
+  if entries.all(entry => levels(entry) == levels(entries[0])) { return "" }
+  "The water levels differ, so these figures aren't like for like."
+}

@@ -1,0 +1,22 @@
+import ./results { Balance, Figures, Uplift }
+
+fn made(leakage: F64, force: F64, unread: Size = 0, inflow: F64 = 1.0) -> Results {
+  figures = Figures { leakage, uplift: Uplift { force, unread }, exit: none, drain: none }
+  Results.new(Balance { inflow, outflow: 1.0 }, figures)
+}
+
+fn winners(measure: Measure, all: [Results]) -> List<Bool> {
+  all.map(found => measure.is_best(found, all))
+}
+
+test "the least wins each measure, and ties share it" {
+  all = [made(5.0, 700.0), made(9.0, 400.0), made(5.0000001, 900.0)]
+  expect winners(:leakage, all) == [true, false, true]
+  expect winners(:uplift, all) == [false, true, false]
+}
+
+test "a figure that isn't final, or leaves out some of the base, neither wins nor beats another" {
+  all = [made(5.0, 700.0), made(6.0, 10.0, unread: 3), made(1.0, 1.0, inflow: 2.0)]
+  expect winners(each(Measure.leakage, Measure.uplift), all) == [true, false, false]
+  expect Measure.all.all(measure => measure.text_for(all[2]) == "not final")
+}
