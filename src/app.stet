@@ -13,11 +13,12 @@ pub data Entry { name: Text, study: Frozen<Study> }
 
 pub fn Entry.plan(self) -> read Design { @study.settled.plan }
 
-// What a dialog is asking.
+// What a dialog is asking or showing.
 pub type Question =
   | name_to_save
   | replace(Frozen<Design>)  // this design, which has the name that was typed
   | delete(Entry)
+  | help
   | quit
 
 pub data App {
@@ -51,7 +52,8 @@ pub fn App.switch_coloring(edit self) {
 
 pub fn App.has_unsaved_work(self) -> Bool {
   plan = @editor.plan()
-  plan != Design.sample() and not @saved.value.any(entry => entry.plan() == plan)
+  is_untouched = plan == Design.sample() or plan == Design.on(:sand)
+  not is_untouched and not @saved.value.any(entry => entry.plan() == plan)
 }
 
 pub fn App.ask_for_name(edit self) {

@@ -1,6 +1,7 @@
 // The questions that are asked in a box over the screen.
 import extra/term_ui as ui
 import ./app { App }
+import ./help
 
 pub fn show(edit state: App, path: Path) {
   question = state.question else return
@@ -23,6 +24,7 @@ pub fn show(edit state: App, path: Path) {
     :delete(entry) => if confirm(edit state, "Delete", "{entry.name} will be gone for good.") {
       state.delete(path, entry)
     }
+    :help => if help.show() { state.question = none }
     :quit => if confirm(edit state, "Quit", "This design isn't saved.") { ui.quit() }
   }
 }

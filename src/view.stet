@@ -3,7 +3,7 @@ import extra/term_ui as ui
 import extra/tui { Run, Style }
 import ./app { App }
 import ./comparison
-import ./design { Cell }
+import ./design { Cell, Design }
 import ./dialogs
 import ./editor { Editor }
 import ./grid
@@ -17,6 +17,7 @@ import ./tiles
 pub fn show(edit state: App, path: Path) {
   if state.is_comparing { comparison.show(edit state) } else { drawing_board(edit state, path) }
   if ui.is_pressed(:char('v')) { state.switch_coloring() }
+  if ui.is_pressed(:char('?')) { state.question = :help }
   if ui.is_pressed(:char('q')) {
     if state.has_unsaved_work() { state.question = :quit } else { ui.quit() }
   }
@@ -46,11 +47,14 @@ fn drawing_board(edit state: App, path: Path) {
     ("v", "view"),
     ("s", "save"),
     ("c", "compare"),
+    ("n", "new"),
+    ("?", "help"),
     ("q", "quit"),
   ])
 
   if ui.is_pressed(:char('s')) { state.ask_for_name() }
   if ui.is_pressed(:char('c')) { state.start_comparing(path) }
+  if ui.is_pressed(:char('n')) { state.open(Design.on(:sand)) }
   ui.on_event(event => {
     state.act(keys.action_for(event) else return false)
     true

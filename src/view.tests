@@ -170,3 +170,15 @@ test "a design that another run has changed isn't deleted unseen" {
   expect state.notice.starts_with("Not deleted") and saved_reservoir("a") == 850
   expect state.compared()[1].plan().reservoir == 850
 }
+
+test "the help fits on the screen, and takes the keys until it's closed" {
+  screen = screen_after("?")
+  expect screen.contains("Move the cursor")
+    and screen.contains("close")
+    and not screen.contains("…")
+  expect screen_after("? +\x1b") == screen_after("")
+}
+
+test "n starts again on plain sand, and can be undone" {
+  expect screen_after("+n").contains("Uplift 883 kN/m") and screen_after("+nu") == screen_after("+")
+}
