@@ -19,13 +19,21 @@ Options is cli.Cli { file as "FILE" }
 // How long the program has to finish after a signal such as SIGTERM.
 const time_to_stop = 5s
 
-// Only single keys are read, so Esc and a quick second key are two keys.
-const screen_options = ui.Options { uses_mouse: false, uses_alt: false }
+// Only single keys are read, so Esc and a quick second key are two keys. Sixteen colors would make
+// sand and silt alike and hide their patterns, so such a terminal gets the patterns alone.
+fn screen_options() -> ui.Options {
+  has_few_colors = terminal.palette(:output) is :ansi16
+  ui.Options {
+    uses_mouse: false,
+    uses_alt: false,
+    palette: if has_few_colors { :no_color } else { none },
+  }
+}
 
 // Takes over the terminal, runs the view until it ends, and then puts the terminal back.
 fn run_on_screen(edit app: App, path: Path) -> ui.Ending {
   (ending, received) = terminal.full_screen(time_to_stop, screen => with ScreenIo = screen.io() {
-    ui.run(edit app, screen_options, (edit draft, edit provider) => with ui.View = edit provider {
+    ui.run(edit app, screen_options(), (edit draft, edit provider) => with ui.View = edit provider {
       view.show(edit draft, path)
     })
   })

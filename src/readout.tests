@@ -17,13 +17,20 @@ const figures = Figures {
 test "results that balance are shown as final" {
   lines = lines_for(Results.new(Balance { inflow: 12.5, outflow: 12.5 }, figures))
   expect lines.contains("Leakage 12.5 m³/day/m  Uplift 700 kN/m  Exit gradient 1.250 soil boils!")
-  expect lines.contains(
-    "\nFINAL: inflow 12.5 and outflow 12.5 agree within 0.01%  Into drains 0.500"
-  )
+  expect lines.contains("\nFINAL: inflow 12.5, outflow 12.5 agree within 0.01%  Into drains 0.500")
 }
 
 test "results that don't balance are not, and give no figures" {
   lines = lines_for(Results.new(Balance { inflow: 12.6, outflow: 12.5 }, figures))
-  expect lines.contains("NOT FINAL: inflow 12.6 and outflow 12.5 differ by over 0.01%")
+  expect lines.contains("NOT FINAL: inflow 12.6, outflow 12.5 differ by over 0.01%")
   expect not lines.contains("Leakage") and not lines.contains("700")
+}
+
+test "the longest results fit in 80 columns" {
+  leakage = each(0.000314, 0.0000314, 3.14e-12, 31416.0)
+  steep = Gradient { slope: 20.0, spot: Spot.at(48, 0) }
+  uplift = each(Uplift { force: none, unread: 9 }, Uplift { force: 7000.0, unread: 1 })
+  longest = Figures { leakage, uplift, exit: steep, drain: steep }
+  expect not lines_for(Results.new(Balance { inflow: leakage, outflow: leakage }, longest))
+    .contains("…")
 }

@@ -18,7 +18,7 @@ const water_color: Color = :rgb(38, 104, 176)
 const concrete_color: Color = :rgb(176, 178, 182)
 
 pub const concrete = Tile { glyph: '█', ink: concrete_color, paper: concrete_color }
-pub const cursor = Tile { glyph: '+', ink: :rgb(0, 0, 0), paper: :rgb(255, 214, 64) }
+pub const cursor = Tile { glyph: '+', ink: :rgb(0, 0, 0), paper: :rgb(255, 135, 235) }
 
 const eighths = [' ', '▁', '▂', '▃', '▄', '▅', '▆', '▇', '█']
 
@@ -44,29 +44,30 @@ pub fn uplift(head: F64?) -> Tile {
 
 pub fn steepest_exit(risk: Risk) -> Tile { Tile { glyph: '▲', ink: :black, paper: risk.color } }
 
+// The soils' colors stay apart when they're rounded to a terminal's 256.
 pub fn material(cell: Cell) -> Tile {
   match (cell.work, cell.soil) {
     (:wall, _) => Tile { glyph: '█', ink: :rgb(226, 228, 232), paper: :rgb(226, 228, 232) }
     (:drain, _) => Tile { glyph: '◎', ink: :rgb(220, 255, 235), paper: :rgb(16, 132, 96) }
     (:nothing, :gravel) => Tile { glyph: 'o', ink: :rgb(104, 104, 100), paper: :rgb(82, 82, 80) }
-    (:nothing, :sand) => Tile { glyph: ' ', ink: :rgb(130, 104, 56), paper: :rgb(112, 88, 44) }
-    (:nothing, :silt) => Tile { glyph: '-', ink: :rgb(92, 90, 54), paper: :rgb(66, 66, 36) }
-    (:nothing, :clay) => Tile { glyph: '=', ink: :rgb(122, 62, 48), paper: :rgb(92, 42, 32) }
+    (:nothing, :sand) => Tile { glyph: ' ', ink: :rgb(146, 112, 56), paper: :rgb(124, 92, 40) }
+    (:nothing, :silt) => Tile { glyph: '-', ink: :rgb(112, 122, 40), paper: :rgb(74, 84, 24) }
+    (:nothing, :clay) => Tile { glyph: '=', ink: :rgb(140, 60, 44), paper: :rgb(100, 32, 24) }
   }
 }
 
 // A color for each meter of head. Light and dark alternate, so that their edges read as contours.
 const band_colors: [(u8, u8, u8); 10] = [
-  (14, 30, 74),
-  (24, 58, 118),
-  (16, 66, 92),
-  (24, 102, 104),
-  (34, 84, 50),
-  (88, 112, 40),
-  (100, 82, 24),
-  (148, 92, 28),
-  (124, 50, 24),
-  (160, 44, 44),
+  (12, 20, 90),
+  (24, 60, 140),
+  (12, 84, 100),
+  (20, 124, 124),
+  (16, 88, 30),
+  (88, 130, 30),
+  (96, 84, 16),
+  (150, 92, 24),
+  (106, 36, 16),
+  (166, 40, 40),
 ]
 
 pub type Band = Int where 0 <= it < 10

@@ -37,7 +37,7 @@ test "the lines and figures shift with each change" {
 
 test "a wall down to the bedrock stops the water" {
   screen = screen_after("pJJJJ")
-  expect screen.contains("Leakage 0 m³") and screen.contains("FINAL: inflow 0 and outflow 0")
+  expect screen.contains("Leakage 0 m³") and screen.contains("FINAL: inflow 0, outflow 0")
   expect not screen.chars.any(char => char is '⠁'..='⣿')
 }
 

@@ -7,7 +7,7 @@ pub fn amount(value: F64) -> Text {
   if value == 0.0 { return "0" }
   if not value.is_finite() { return "{value}" }
   magnitude = value.abs().log10().floor().to_int() else panic("a finite number has a magnitude")
-  if magnitude >= -6 { return value.to_fixed(max(2 - magnitude, 0)) }
+  if magnitude >= -4 { return value.to_fixed(max(2 - magnitude, 0)) }
   "{(value / 10.0.powi(magnitude)).to_fixed(2)}e{magnitude}"
 }
 
@@ -34,7 +34,7 @@ pub fn risk(exit: Gradient?) -> Risk {
 }
 
 pub fn flows(balance: Balance) -> Text {
-  "inflow {amount(balance.inflow)} and outflow {amount(balance.outflow)}"
+  "inflow {amount(balance.inflow)}, outflow {amount(balance.outflow)}"
 }
 
 pub fn tolerance() -> Text { "{(results.tolerance * 100.0).to_fixed(2)}%" }

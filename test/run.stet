@@ -31,7 +31,7 @@ fn main() {
   var screen = tui.Pane.new(80, 24, 0)
   wait_for(terminal, edit screen, "reservoir 8.0 m")
   terminal.add("pJJJJ".bytes)
-  wait_for(terminal, edit screen, "FINAL: inflow 0 and outflow 0")
+  wait_for(terminal, edit screen, "FINAL: inflow 0, outflow 0")
   terminal.add("scutoff\r".bytes)
   wait_for(terminal, edit screen, "Saved as cutoff.")
   terminal.add("q".bytes)
