@@ -43,7 +43,7 @@ fn run_on_screen(edit app: App, path: Path) -> ui.Ending {
   ending
 }
 
-fn main() -> u8 {
+pub fn main() -> u8 {
   options = cli.read<Options>("seepage") catch e { return cli.report(e) }
   path: Path = options.file?.path() else "seepage.json"
   saved = shelf_file.load(path) catch e {

@@ -182,3 +182,14 @@ test "the help fits on the screen, and takes the keys until it's closed" {
 test "n starts again on plain sand, and can be undone" {
   expect screen_after("+n").contains("Uplift 883 kN/m") and screen_after("+nu") == screen_after("+")
 }
+
+const every_key = "hjklHJKL123456 xpbr+-[]<>uUnvscd?qy\r\x1b\t"
+
+test "no keys make it panic, or drop a saved design without a yes" (choices: List<u8>) {
+  set_time_limit(120s)
+  _ = screen_after("+skept\r")
+  typed = choices.map(choice => every_key[choice % every_key.size]).into_text()
+    else panic("they're ASCII")
+  expect not screen_after(typed).contains("NOT FINAL")
+  if not typed.contains("y") { expect saved_reservoir("kept") == 850 }
+}
