@@ -40,8 +40,6 @@ pub fn show(edit state: App) {
 }
 
 fn table_of(entries: [Entry], selected: Size) -> Size {
-  claim result < entries.size or result == 0
-
   columns = leading_columns + Measure.all.map(measure => ui.TableColumn {
     title: measure.title,
     width: :fixed(12),

@@ -173,4 +173,9 @@ pub fn Field.unit_flow(self, spot: Spot, side: Side) -> F64 {
 }
 
 // The same, at the design's water levels.
-pub fn Field.flow(self, spot: Spot, side: Side) -> F64 { @unit_flow(spot, side) * @plan.fall() }
+pub fn Field.flow(self, spot: Spot, side: Side) -> F64 {
+  claim if @plan.is_wall(spot) { result == 0.0 }
+  claim if spot.neighbor(side) is some(next) and @plan.is_wall(next) { result == 0.0 }
+
+  @unit_flow(spot, side) * @plan.fall()
+}
