@@ -8,6 +8,9 @@
 - **Does water "come out" in a drain?** A drain is taken to have a filter that holds the soil back.
   So the exit gradient is the steepest at the ground's surface, and the steepest into a drain is
   shown and compared beside it.
+- **Is the dam itself painted?** No. Its heel and toe can be moved, but it's sealed and stands on
+  level ground, since the spec is about the water under it. So there's no seepage through an earth
+  dam, and no water level below the ground.
 
 ## Rules that must always hold
 1. No water crosses a sealed wall, even one that is a single cell thick or runs on a slant.

@@ -1,3 +1,46 @@
 # Seepage Under the Dam
 
-A full-screen terminal program that shows the water creeping under a dam.
+A full-screen terminal program for trainee engineers. Paint a dam's soils, walls and drains, set the water on both sides, and watch the flow lines shift with every key. Save designs, and compare them by leakage, uplift and exit gradient.
+
+    stet build
+    tmp/main              # saves designs in seepage.json
+    tmp/main dams.json    # or in a file that you name
+
+It needs a terminal with Unicode. The picture fits 80 by 24, grows from 156 by 41, and scrolls in less.
+
+## Keys
+
+| Key | What it does |
+|-|-|
+| Arrows, or `h` `j` `k` `l` | Move the cursor, which reads the head and the pressure. With Shift, it leaps. |
+| `1` to `6` | Choose gravel, sand, silt, clay, a wall or a drain. |
+| Space, `x` | Paint. Remove a wall or a drain. |
+| `p` | Put the pen down, to paint as you move, or lift it. |
+| `b` | Mark a box's corner, for the next Space, `x` or `r`. Esc lets go. |
+| `r` | Paint a layer from end to end. |
+| `+` `-`, `]` `[` | Raise or lower the reservoir, and the tailwater. |
+| `<` `>` | Bring the dam's heel or toe to the cursor. |
+| `u` `U`, `n` | Undo, redo. Start again on plain sand. |
+| `v` | Color the ground by its soil, or by its head. |
+| `s`, `c` | Save. Compare, open and delete saved designs. |
+| `?`, `q` | Help, which also explains the picture. Quit. |
+
+To try it, press `s` and Enter to save the first design. Type `pJJp` to drive a wall 14 m down at the toe, and then `c`. The leakage has fallen from 23.5 to 14.6 m³ a day and the exit gradient from 0.471 to 0.092, but the uplift has risen from 678 to 1084 kN.
+
+## The model
+The ground is 76 m long and 24 m deep, in cells 1 m wide and 2 m deep, under a sealed dam 10 m high. It's saturated, and the flow is steady and follows Darcy's law. Gravel, sand, silt and clay have permeabilities of 10⁻³, 10⁻⁴, 10⁻⁶ and 10⁻⁸ m/s. Figures are for one meter of the dam's length.
+
+The grid is coarse, so this is for learning and not for real dams. Against the exact answers, a flat dam's leakage is 5% low, and a sheet pile's leakage and exit gradient are 9% low. The exit gradient is that of the top cell, so "safe" says nothing about the heave of a buried layer.
+
+## What's proved
+- No water flows into or out of a wall's cell. Ground that walls seal from one water, even with one cell on a slant, reads the other water's level or nothing.
+- No flow line enters a wall, jumps one or slips between two corners.
+- Ground that walls cut off from all water has no reading. Ground that any water gets to has one.
+- A design has figures exactly when its inflow and outflow agree within 0.01%. That is checked after every change, and the screen says NOT FINAL if it fails. Adding up the two flows is only tested.
+- Saving to the list of designs, or deleting from it, loses or changes no design but the one that the user gave up. Asking the user, and reading and writing the file, are only tested.
+
+## What's only tested
+- The heads and figures are right. They're tested against a plain statement of Darcy's law on random designs, and against textbook answers.
+- Every design balances, and wherever water moves it has eight unbroken lines.
+- The screen shows the results of the design that it shows, and the keys, undo and comparison do what they say.
+- Saved designs survive crashes, power cuts and other runs that save to the same file.
