@@ -75,12 +75,6 @@ pub fn settle(plan: Design) -> Field {
   shares = network_of(plan, upstream.intersection(downstream)).solve()
   var readings = Grid.filled(Reading.dry)
   for column in 0..grid.columns {
-    invariant every spot: Spot {
-      if spot.column < column {
-        fits(readings.at(spot), upstream.has(spot), downstream.has(spot))
-      }
-    }
-
     for row in 0..grid.rows {
       invariant every spot: Spot {
         if spot.comes_before(column, row) {

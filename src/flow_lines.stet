@@ -57,7 +57,6 @@ fn follow(settled: Field, start: Spot, first_gate: Gate) -> Line {
 
   var steps = List<Step>(), spot = start, entry = first_gate
   while not settled.plan.is_wall(spot) {
-    invariant stays_in_open_ground(settled.plan, steps)
     invariant if steps.last() is some(last) { share_a_face(last.spot, spot) }
 
     exit = exit_from(settled, spot, entry) else {

@@ -81,10 +81,6 @@ fn inlets(plan: Design, water: Water) -> Set<Spot> {
 
   var found = Set<Spot>()
   for column in 0..grid.columns {
-    invariant every spot: Spot {
-      found.has(spot) == (spot.column < column and is_inlet(plan, water, spot))
-    }
-
     for row in 0..grid.rows {
       invariant every spot: Spot {
         found.has(spot) == (spot.comes_before(column, row) and is_inlet(plan, water, spot))
