@@ -35,6 +35,8 @@ pub fn trace_all(settled: Field) -> List<Line> {
 
 // Where each line leaves the reservoir's bed: in the middle of its part of the inflow.
 fn sources(settled: Field) -> List<(Spot, F64)> {
+  claim every source in result { not settled.plan.is_wall(source.0) }
+
   bed = grid.box(Spot.at(0, 0), Spot.at(settled.plan.dam.heel - 1, 0))
   total = bed.sum(spot => -settled.unit_flow(spot, :top))
   var found = List<(Spot, F64)>(), passed = 0.0
@@ -53,10 +55,12 @@ fn sources(settled: Field) -> List<(Spot, F64)> {
 
 // This ends, since each step is to a cell with a lower head.
 fn follow(settled: Field, start: Spot, first_gate: Gate) -> Line {
+  proved require not settled.plan.is_wall(start)
   claim stays_in_open_ground(settled.plan, result.steps)
 
   var steps = List<Step>(), spot = start, entry = first_gate
-  while not settled.plan.is_wall(spot) {
+  loop {
+    invariant not settled.plan.is_wall(spot)
     invariant if steps.last() is some(last) { share_a_face(last.spot, spot) }
 
     exit = exit_from(settled, spot, entry) else {
@@ -75,6 +79,10 @@ fn follow(settled: Field, start: Spot, first_gate: Gate) -> Line {
 // The water between a line and the cell's edge has to get out on that side of the line. So this
 // goes clockwise from the entry, until as much has left as has come in. It's none in a drain.
 fn exit_from(settled: Field, spot: Spot, entry: Gate) -> Gate? {
+  claim if result is some(gate) and spot.neighbor(gate.side) is some(next) {
+    not settled.plan.is_wall(next)
+  }
+
   var inside = -settled.unit_flow(spot, entry.side) * (1.0 - entry.along), exit: Gate? = none
   for turns in 1..4 {
     side = entry.side.turned(turns)
