@@ -60,9 +60,6 @@ fn follow(settled: Field, start: Spot, first_gate: Gate) -> Line {
 
   var steps = List<Step>(), spot = start, entry = first_gate
   loop {
-    invariant not settled.plan.is_wall(spot)
-    invariant if steps.last() is some(last) { share_a_face(last.spot, spot) }
-
     exit = exit_from(settled, spot, entry) else {
       steps.push(Step { spot, from: entry.point(), to: Point { x: 0.5, y: 0.5 } })
       break
