@@ -1,3 +1,4 @@
+import ./darcy
 import ./sketches { full_cutoff, painted, pocket, pocket_middle, scribble, slanted_cutoff, walled }
 
 fn head_at(settled: Field, column: grid.Column, row: grid.Row) -> F64 {
@@ -36,30 +37,18 @@ test "soils in a row add their resistances" {
   expect (flow * resistance / 7.0 - 1.0).abs() < 1e-12
 }
 
-// The plain model. It says what the water does at a cell, and uses nothing of the solver's.
-fn model_permeability(plan: Design, column: Int, row: Int) -> F64? {
-  cell = plan.cells.at(Spot.at(try grid.Column.of(column), try grid.Row.of(row)))
-  match (cell.work, cell.soil) {
-    (:wall, _) => none
-    (:drain, _) | (_, :gravel) => 1e-3
-    (_, :sand) => 1e-4
-    (_, :silt) => 1e-6
-    (_, :clay) => 1e-8
-  }
-}
-
-// The head at which a cell would pass on all that it takes in.
+// The head at which a cell would pass on all that it takes in. It uses nothing of the solver's.
 fn model_head(settled: Field, column: grid.Column, row: grid.Row) -> F64 {
   plan = settled.plan
   (upstream, downstream) = (F64(plan.reservoir) / 100.0, F64(plan.tailwater) / 100.0)
   if plan.cells.at(Spot.at(column, row)).work is :drain { return downstream }
 
-  own = model_permeability(plan, column, row) else panic("a wall has a reading")
+  own = darcy.permeability(plan, column, row) else panic("a wall has a reading")
   var pulls = List<(F64, F64)>()
   if row == 0 and column < plan.dam.heel { pulls.push((own, upstream)) }
   if row == 0 and column > plan.dam.toe { pulls.push((own, downstream)) }
   for (across, down, area_over_length) in [(-1, 0, 2.0), (1, 0, 2.0), (0, -1, 0.5), (0, 1, 0.5)] {
-    other = model_permeability(plan, column + across, row + down) else continue
+    other = darcy.permeability(plan, column + across, row + down) else continue
     mean = 2.0 * own * other / (own + other)
     pulls.push((mean * area_over_length, head_at(settled, column + across, row + down)))
   }

@@ -1,6 +1,7 @@
 import math { pi }
-import ./design { Dam }
-import ./sketches { full_cutoff, painted, scribble, slanted_cutoff, walled }
+import ./darcy
+import ./design { Dam, Soil }
+import ./sketches { channel, engineered, full_cutoff, painted, scribble, slanted_cutoff, walled }
 
 fn figures(plan: Design) -> Figures {
   measure(field.settle(plan)).final else panic("it isn't final")
@@ -127,4 +128,73 @@ test "a new wall never adds to the leakage" (seed: u64, corner: Spot, length: gr
   plan = scribble(seed)
   after = walled(plan, (corner.column, corner.row), (corner.column, length))
   expect figures(after).leakage <= figures(plan).leakage * (1.0 + 1e-11)
+}
+
+test "a plug of clay at the exit takes nearly all of the fall" {
+  // Down 1 m and along 20.5 m of sand, and then along 0.5 m and up 1 m of clay.
+  flow = 7.0 / (1.0 / 1e-4 + 20.5 / (2.0 * 1e-4) + 0.5 / (2.0 * 1e-8) + 1.0 / 1e-8)
+  plan = painted(channel(:sand, 47), (48, 0), (48, 0), :soil(:clay))
+  expect is_within(1e-12, figures(plan).leakage, flow * 86_400.0)
+  expect is_within(1e-12, exit_slope(plan), flow / 1e-8) and exit_slope(plan) > 5.0
+}
+
+test "in ground of one soil, the exit gradient is the same whichever soil it is" {
+  expect is_within(1e-12, exit_slope(Design.on(each(Soil.all))), exit_slope(Design.on(:sand)))
+}
+
+test "2 m of clay between the reservoir and a layer of drains take nearly all of the fall" {
+  plan = painted(Design.on(:clay), (0, 1), (75, 1), :work(:drain))
+  expect is_within(1e-4, figures(plan).drain?.slope else 0.0, 7.0 / 2.0)
+}
+
+// The model subtracts heads, each of which is good to about 1e-14 m, so it can't be closer to a
+// small figure than `floor`.
+fn is_near(actual: F64, expected: F64, floor: F64) -> Bool {
+  (actual - expected).abs() <= 1e-10 * expected.abs() + floor
+}
+
+// It's the steepest that the model finds anywhere, and the model finds it in that cell.
+fn is_steepest(found: Gradient?, model: fn(Spot) -> F64) -> Bool {
+  most = grid.all_spots.map(spot => model(spot)).max() else panic("the grid is empty")
+  gradient = found else return is_near(0.0, most, 1e-13)
+  is_near(gradient.slope, most, 1e-13) and is_near(gradient.slope, model(gradient.spot), 1e-13)
+}
+
+fn check_against_model(plan: Design) {
+  settled = field.settle(plan)
+  found = measure(settled).final else panic("it isn't final")
+  expect is_near(found.leakage, darcy.leakage(settled), 1e-10)
+  expect is_steepest(found.exit, spot => darcy.exit_gradient(settled, spot))
+  expect is_steepest(found.drain, spot => darcy.drain_gradient(settled, spot))
+
+  (force, unread) = darcy.uplift(settled)
+  expect found.uplift.unread == unread and (found.uplift.force is none) == (force is none)
+  expect is_near(found.uplift.force else 0.0, force else 0.0, 0.0)
+}
+
+test "the figures are the plain model's, whichever way the water runs" (seed: u64) {
+  plan = engineered(seed)
+  check_against_model(plan)
+  check_against_model(Design { ..plan, reservoir: plan.tailwater, tailwater: plan.reservoir })
+}
+
+// These are the same on every run, so no kind of design depends on the luck of the draw.
+test "so are those of fixed designs that have every kind of figure" {
+  plans = List.filled_by(40, seed => engineered(u64(seed)))
+  for plan in plans { check_against_model(plan) }
+
+  all = plans.map(plan => (plan, figures(plan)))
+  for soil in Soil.all {
+    expect all.any(
+      ((plan, found)) => found.exit is some(at) and plan.cells.at(at.spot).soil == soil
+    )
+    expect all.any(
+      ((plan, found)) => found.drain is some(at) and plan.cells.at(at.spot).soil == soil
+    )
+  }
+
+  expect all.any(((plan, found)) => plan.fall() < 0.0 and found.exit is not none)
+  expect all.any(((plan, found)) => found.leakage > 0.0 and plan.is_wall(Spot.at(plan.dam.toe, 0)))
+  expect all.any(((_, found)) => found.uplift.force is none)
+  expect all.any(((_, found)) => found.uplift.force is not none and found.uplift.unread > 0)
 }

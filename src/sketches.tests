@@ -30,6 +30,13 @@ pub fn pocket() -> Design {
 
 pub const pocket_middle = Spot.at(12, 5)
 
+// Walls, but for a channel one cell deep that runs under the dam, from the reservoir in column 27
+// to the tailwater just past the toe.
+pub fn channel(soil: Soil, toe: Column) -> Design {
+  plan = walled(Design { ..Design.on(soil), dam: Dam { heel: 28, toe } }, (0, 0), (75, 11))
+  painted(plan, (27, 0), (toe + 1, 0), :work(:nothing))
+}
+
 // A design with layers, blocks and specks of every material. In some the walls leave the ground
 // open, and in others they cut it into many pockets.
 pub fn scribble(seed: u64) -> Design {
@@ -63,6 +70,38 @@ pub fn scribble(seed: u64) -> Design {
   }
 
   plan
+}
+
+// A scribble with what an engineer would build, and chance seldom does: slabs and walls that hang
+// from the base, a walled box under it, and drains at the surface.
+pub fn engineered(seed: u64) -> Design {
+  var dice = random.new(~seed), plan = scribble(seed)
+  for _ in 0..dice.below(4) {
+    (left, right) = (under_base(edit dice, plan.dam), under_base(edit dice, plan.dam))
+    depth = dice.below(grid.rows)
+    plan = match dice.below(4) {
+      0 => walled(plan, (left, 0), (right, depth / 4))
+      1 => walled(plan, (left, 0), (left, depth))
+      2 => boxed(plan, left, right, depth)
+      else => {
+        column = dice.below(grid.columns)
+        painted(plan, (column, 0), (column, depth / 4), :work(:drain))
+      }
+    }
+  }
+
+  plan
+}
+
+// Walls at both ends, and a floor between them.
+fn boxed(take plan: Design, left: Column, right: Column, floor: Row) -> Design {
+  for column in [left, right] { plan = walled(plan, (column, 0), (column, floor)) }
+  walled(plan, (left, floor), (right, floor))
+}
+
+// It's often the heel or the toe.
+fn under_base(edit dice: random.Rng, dam: Dam) -> Column {
+  [dam.heel, dam.toe, dam.heel + dice.below(dam.toe - dam.heel + 1)][dice.below(3)]
 }
 
 fn any_spot(edit dice: random.Rng) -> Spot { grid.all_spots[dice.below(grid.all_spots.size)] }
