@@ -25,7 +25,7 @@
 - A drain is gravel with a pipe in it. One in the reservoir's bed is a hole in that bed, and leaks like one.
 - Uplift is the whole pressure on the base, including the tailwater's. A wall or slab that hangs from the base passes on the head at its foot, and a wall that stands on the bedrock passes on nothing.
 - Any of the base that rests on cut-off ground is left out of the uplift, and the screen says so.
-- An exit gradient is called safe up to 1/3, marginal above that, and boiling from 1.
+- An exit gradient is called safe up to 1/3, marginal above that, and boiling from 1. One that misses a limit only by rounding (10⁻¹²) is on it.
 - Painting soil leaves walls and drains in place, and removing them brings back the soil under them.
 - q asks before it drops a design that isn't saved. Ctrl-C doesn't ask.
 - Names lose the spaces at their ends, and upper and lower case differ.

@@ -35,6 +35,12 @@ test "the lines and figures shift with each change" {
   expect after[9..15] != before[9..15] and after[18] != before[18]
 }
 
+test "the exit gradient is called safe, marginal or boiling" {
+  expect screen_after("pJJp").contains("Exit gradient 0.092 safe")
+  expect screen_after("").contains("Exit gradient 0.471 marginal")
+  expect screen_after("4r").contains("soil boils!")
+}
+
 test "a wall down to the bedrock stops the water" {
   screen = screen_after("pJJJJ")
   expect screen.contains("Leakage 0 m³") and screen.contains("FINAL: inflow 0, outflow 0")

@@ -28,9 +28,20 @@ pub table Risk | note: Str     | color: Color {
   boiling      | "soil boils!" | :red
 }
 
+// A gradient that is exactly on a limit can come out of the solver a hair to either side of it.
+const rounding = 1e-12
+
 pub fn risk(exit: Gradient?) -> Risk {
+  claim if exit is none { result is :safe }
+  claim if exit?.slope is some(slope) {
+    (if slope <= 1.0 / 3.0 { result is :safe })
+      and (if 0.33333333334 <= slope <= 0.99999999999 { result is :marginal })
+      and (if slope >= 1.0 { result is :boiling })
+  }
+
   slope = exit?.slope else return :safe
-  if slope >= 1.0 { :boiling } else if slope > 1.0 / 3.0 { :marginal } else { :safe }
+  if slope >= 1.0 - rounding { return :boiling }
+  if slope > 1.0 / 3.0 + rounding { :marginal } else { :safe }
 }
 
 pub fn flows(balance: Balance) -> Text {
