@@ -4,6 +4,15 @@ import ./design { Design }
 import ./field { Field }
 import ./grid { Column, Row, Spot }
 
+// The model subtracts heads, each of which is good to about 1e-14 m. So however small a flow or a
+// gradient is, the model can miss it by its floor.
+pub const flow_floor = 1e-10
+pub const gradient_floor = 1e-13
+
+pub fn is_near(actual: F64, expected: F64, floor: F64) -> Bool {
+  (actual - expected).abs() <= 1e-10 * expected.abs() + floor
+}
+
 // It's none in a wall, and outside the grid.
 pub fn permeability(plan: Design, column: Int, row: Int) -> F64? {
   cell = plan.cells.at(Spot.at(try Column.of(column), try Row.of(row)))
@@ -33,6 +42,15 @@ pub fn bed_inflow(settled: Field, column: Column) -> F64 {
   gradient = surface_gradient(settled, column) else return 0.0
   own = permeability(settled.plan, column, 0) else panic("a wall has a reading")
   -own * gradient * 86_400.0
+}
+
+// What a cell passes to the one on its right, in m³ a day.
+pub fn flow_to_the_right(settled: Field, column: Column, row: Row) -> F64 {
+  own = permeability(settled.plan, column, row) else return 0.0
+  other = permeability(settled.plan, column + 1, row) else return 0.0
+  here = settled.head(Spot.at(column, row)) else return 0.0
+  there = settled.head(Spot.at(column + 1, row)) else panic("wet ground is beside dry")
+  (here - there) / (0.5 / own + 0.5 / other) * 2.0 * 86_400.0
 }
 
 // All that leaks passes through the reservoir's bed, wherever it ends and whichever way it runs.

@@ -1,4 +1,5 @@
-import ./sketches { full_cutoff, painted, scribble, slanted_cutoff }
+import ./darcy { flow_floor, is_near }
+import ./sketches { engineered, full_cutoff, painted, scribble, slanted_cutoff }
 
 fn lines_of(plan: Design) -> List<Line> { trace_all(field.settle(plan)) }
 
@@ -50,6 +51,45 @@ test "wherever water moves, every line runs unbroken to the tailwater or a drain
       expect (F64(last.spot.column - next.spot.column) + last.to.x - next.from.x).abs() < 1e-12
       expect (F64(last.spot.row - next.spot.row) + last.to.y - next.from.y).abs() < 1e-12
       expect 0.0 <= next.from.x <= 1.0 and 0.0 <= next.from.y <= 1.0
+    }
+  }
+}
+
+// What passes between a line and the bedrock, in m³ a day toward the tailwater: an eighth of the
+// leakage for each line before it, and half of its own.
+fn flow_under(settled: Field, line: Size) -> F64 {
+  direction = if settled.plan.reservoir < settled.plan.tailwater { -1.0 } else { 1.0 }
+  direction * darcy.leakage(settled) * (F64(line) + 0.5) / 8.0
+}
+
+test "each line starts in the middle of its eighth of the leakage" (seed: u64) {
+  settled = field.settle(each(Design.sample(), engineered(seed)))
+  for at, line in trace_all(settled) {
+    start = line.steps[0]
+    expect start.spot.row == 0 and start.from.y == 0.0
+
+    var upstream = darcy.bed_inflow(settled, start.spot.column) * start.from.x
+    for column in 0..start.spot.column { upstream += darcy.bed_inflow(settled, column) }
+    expect is_near(upstream, flow_under(settled, at), flow_floor)
+  }
+}
+
+// A drain under a line would take some of that water away, so these designs have none.
+test "the same water runs under a line all along its way" (seed: u64) {
+  var plan = each(Design.sample(), engineered(seed))
+  for spot in grid.all_spots {
+    if plan.is_drain(spot) { plan.paint(spot, spot, :work(:nothing)) }
+  }
+
+  settled = field.settle(plan)
+  for at, line in trace_all(settled) {
+    expected = flow_under(settled, at)
+    for step in line.steps {
+      if step.to.x != 1.0 { continue }
+      Spot { column, row } = step.spot
+      var under = darcy.flow_to_the_right(settled, column, row) * (1.0 - step.to.y)
+      for deeper in row + 1..grid.rows { under += darcy.flow_to_the_right(settled, column, deeper) }
+      expect is_near(under, expected, flow_floor)
     }
   }
 }

@@ -1,5 +1,5 @@
 import math { pi }
-import ./darcy
+import ./darcy { flow_floor, gradient_floor, is_near }
 import ./design { Dam, Soil }
 import ./sketches { channel, engineered, full_cutoff, painted, scribble, slanted_cutoff, walled }
 
@@ -147,23 +147,18 @@ test "2 m of clay between the reservoir and a layer of drains take nearly all of
   expect is_within(1e-4, figures(plan).drain?.slope else 0.0, 7.0 / 2.0)
 }
 
-// The model subtracts heads, each of which is good to about 1e-14 m, so it can't be closer to a
-// small figure than `floor`.
-fn is_near(actual: F64, expected: F64, floor: F64) -> Bool {
-  (actual - expected).abs() <= 1e-10 * expected.abs() + floor
-}
-
 // It's the steepest that the model finds anywhere, and the model finds it in that cell.
 fn is_steepest(found: Gradient?, model: fn(Spot) -> F64) -> Bool {
   most = grid.all_spots.map(spot => model(spot)).max() else panic("the grid is empty")
-  gradient = found else return is_near(0.0, most, 1e-13)
-  is_near(gradient.slope, most, 1e-13) and is_near(gradient.slope, model(gradient.spot), 1e-13)
+  gradient = found else return is_near(0.0, most, gradient_floor)
+  is_near(gradient.slope, most, gradient_floor)
+    and is_near(gradient.slope, model(gradient.spot), gradient_floor)
 }
 
 fn check_against_model(plan: Design) {
   settled = field.settle(plan)
   found = measure(settled).final else panic("it isn't final")
-  expect is_near(found.leakage, darcy.leakage(settled), 1e-10)
+  expect is_near(found.leakage, darcy.leakage(settled), flow_floor)
   expect is_steepest(found.exit, spot => darcy.exit_gradient(settled, spot))
   expect is_steepest(found.drain, spot => darcy.drain_gradient(settled, spot))
 
