@@ -60,15 +60,20 @@ pub fn leakage(settled: Field) -> F64 {
   total.abs()
 }
 
+// The first cell under any wall that hangs from the base. It's none if that goes to the bedrock.
+pub fn foot(plan: Design, column: Column) -> Spot? {
+  var row = 0
+  while row < 12 and permeability(plan, column, row) is none { row += 1 }
+  Spot.at(column, try Row.of(row))
+}
+
 // The force in kN, or none if only cut-off ground bears the base, and the meters that it leaves
 // out.
 pub fn uplift(settled: Field) -> (F64?, Int) {
   var force = 0.0, meters_read = 0, meters_unread = 0
   for column in settled.plan.dam.heel..=settled.plan.dam.toe {
-    var foot = 0
-    while foot < 12 and permeability(settled.plan, column, foot) is none { foot += 1 }
-    if foot == 12 { continue }
-    if settled.head(Spot.at(column, foot)) is some(head) {
+    under = foot(settled.plan, column) else continue
+    if settled.head(under) is some(head) {
       force += 9.81 * head
       meters_read += 1
     } else {

@@ -1,0 +1,150 @@
+// These tests read drawn designs back off the screen, and take no position from the Layout.
+import system { FakeDisk }
+import extra/term_ui as ui
+import ./app { App }
+import ./darcy
+import ./sketches { engineered }
+import ./view
+
+with Fs, Disk, FileInfo, FileControl = FakeDisk.new()
+
+// The characters of the picture, and where the ground's top left corner is among them.
+data Sighting { glyphs: List<List<Char>>, zoom: Int, left: Int, top: Int }
+
+// It's none off the screen, and in the four columns that the scale may cover.
+fn Sighting.glyph(self, x: Int, y: Int) -> Char? {
+  if @left + x < 4 { return none }
+  (try @glyphs.get(@top + y)).get(@left + x)
+}
+
+// What can be seen of a cell.
+fn Sighting.cell(self, spot: Spot) -> List<Char> {
+  var seen = List<Char>()
+  for y in spot.row * @zoom..(spot.row + 1) * @zoom {
+    for x in spot.column * @zoom..(spot.column + 1) * @zoom {
+      if @glyph(x, y) is some(glyph) { seen.push(glyph) }
+    }
+  }
+
+  seen
+}
+
+// Runs the whole view, and finds the ground by the cursor.
+fn look_at(take state: App, size: (Int, Int), zoom: Int) -> Sighting {
+  var session = ui.Session.new(size)
+  screen = session.render((edit provider) => with ui.View = edit provider {
+    view.show(edit state, "designs.json")
+  })
+
+  // The title is above the picture, and six lines are below it.
+  glyphs = screen.text().lines()[1..size.1 - 6].map(line => line.pad_end(size.0).char_list())
+  expect glyphs.sum(line => line.count(glyph => glyph == '+')) == zoom * zoom
+  y = glyphs.find_where(line => line.has('+')) else panic("there's no cursor")
+  x = glyphs[y].find('+') else panic("there's no cursor")
+  cursor = state.editor.cursor
+  Sighting { glyphs, zoom, left: x - cursor.column * zoom, top: y - cursor.row * zoom }
+}
+
+fn drawing_of(plan: Design, cursor: Spot) -> Editor {
+  var drawing = Editor.new(plan)
+  while drawing.cursor.column < cursor.column { drawing.apply(:move(:right)) }
+  while drawing.cursor.column > cursor.column { drawing.apply(:move(:left)) }
+  while drawing.cursor.row < cursor.row { drawing.apply(:move(:bottom)) }
+  drawing
+}
+
+fn is_line(glyph: Char) -> Bool { glyph is '⠁'..='⣿' | '↑' | '↓' }
+
+// What a cell looks like where nothing is drawn over it.
+fn bare_glyph(settled: Field, spot: Spot, coloring: Coloring) -> Char {
+  cell = settled.plan.cells.at(spot)
+  if cell.work is :wall { return '█' }
+  if cell.work is :drain { return '◎' }
+  head = settled.head(spot) else return '╳'
+  if coloring is :soils { return ['o', ' ', '-', '='][Int(cell.soil)] }
+
+  // The first digit of the cursor's reading. There's no band above 9.
+  if head >= 9.0 { '9' } else { Char(head.to_fixed(2)[0]) }
+}
+
+fn check_ground(seen: Sighting, drawing: Editor, coloring: Coloring) {
+  settled = drawing.study.settled
+  on_lines = Set.of(drawing.study.lines.flat_map(line => line.steps.map(step => step.spot)))
+  for spot in grid.all_spots {
+    if spot == drawing.cursor { continue }
+    bare = bare_glyph(settled, spot, coloring)
+    is_steepest = drawing.study.results.final?.exit?.spot == spot
+    for at, glyph in seen.cell(spot) {
+      if bare is '█' | '◎' | '╳' {
+        expect glyph == bare
+      } else {
+        expect glyph == bare
+          or (is_line(glyph) and on_lines.has(spot))
+          or (is_steepest and glyph == '▲')
+        if is_steepest and at == 0 { expect glyph == '▲' }
+        if glyph is '↑' | '↓' {
+          expect spot.row == 0 and (glyph == '↓') == (darcy.bed_inflow(settled, spot.column) > 0.0)
+        }
+      }
+    }
+  }
+}
+
+// A terminal's columns and rows, and the characters that a cell takes each way.
+const sizes = [
+  ((80, 24), 1),
+  ((155, 60), 1),
+  ((200, 40), 1),
+  ((156, 41), 2),
+  ((241, 63), 3),
+  ((308, 75), 4),
+]
+
+test "at each size, no line is on a wall, and just the ground with no reading is crossed out" (
+  seed: u64,
+  cursor: Spot,
+  coloring: Coloring,
+) {
+  drawing = drawing_of(engineered(seed), cursor)
+  for (size, zoom) in sizes {
+    seen = look_at(App { editor: drawing, coloring }, size, zoom)
+    expect grid.all_spots.all(spot => seen.cell(spot).size == zoom * zoom)
+    check_ground(seen, drawing, coloring)
+  }
+}
+
+type SmallWidth = Int where 5 <= it <= 90
+type SmallHeight = Int where 8 <= it <= 30
+
+test "the same holds of the part that a small terminal shows" (
+  seed: u64,
+  cursor: Spot,
+  coloring: Coloring,
+  size: (SmallWidth, SmallHeight),
+) {
+  drawing = drawing_of(engineered(seed), cursor)
+  seen = look_at(App { editor: drawing, coloring }, (size.0, size.1), 1)
+  expect seen.cell(cursor) == ['+']
+  check_ground(seen, drawing, coloring)
+}
+
+test "the bars in the base show the head under each column, or that it has no reading" (seed: u64) {
+  drawing = Editor.new(engineered(seed))
+  (settled, (size, zoom)) = (drawing.study.settled, sizes[each(0, 3)])
+  seen = look_at(App { editor: drawing }, size, zoom)
+  for x in settled.plan.dam.heel * zoom..(settled.plan.dam.toe + 1) * zoom {
+    glyph = seen.glyph(x, -1) else panic("the base is off the screen")
+    foot = darcy.foot(settled.plan, x / zoom) else {
+      expect glyph == '█'
+      continue
+    }
+
+    if settled.head(foot) is some(head) {
+      // A bar has eight steps for the dam's 10 m, and is rounded up.
+      steps = " ▁▂▃▄▅▆▇█".char_list().find(glyph) else panic("it isn't a bar")
+      expect F64(steps - 1) * 1.25 < head <= F64(steps) * 1.25 + 0.005
+    } else {
+      expect glyph == '?'
+    }
+  }
+}
