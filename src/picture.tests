@@ -148,3 +148,74 @@ test "the bars in the base show the head under each column, or that it has no re
     }
   }
 }
+
+// A place in the ground, in dots from its top left corner. A character has two by four.
+fn in_dots(spot: Spot, point: Point, zoom: Int) -> (F64, F64) {
+  ((F64(spot.column) + point.x) * F64(2 * zoom), (F64(spot.row) + point.y) * F64(4 * zoom))
+}
+
+// Braille numbers its dots 1 to 3 down the left and 4 to 6 down the right, with 7 and 8 below them.
+const braille_dots = [(0, 0), (0, 1), (0, 2), (1, 0), (1, 1), (1, 2), (0, 3), (1, 3)]
+
+// The middle of each dot that is set in a cell.
+fn Sighting.dots(self, spot: Spot) -> List<(F64, F64)> {
+  var found = List<(F64, F64)>()
+  for at, glyph in @cell(spot) {
+    if glyph is not '⠁'..='⣿' { continue }
+    (x, y) = (spot.column * @zoom + at % @zoom, spot.row * @zoom + at / @zoom)
+    for bit, (across, down) in braille_dots {
+      if ((Int(glyph) >> bit) & 1) == 1 {
+        found.push((F64(2 * x + across) + 0.5, F64(4 * y + down) + 0.5))
+      }
+    }
+  }
+
+  found
+}
+
+// Places along a step, at most a quarter of a dot apart each way.
+fn places_along(step: flow_lines.Step, zoom: Int) -> List<(F64, F64)> {
+  (from, to) = (in_dots(step.spot, step.from, zoom), in_dots(step.spot, step.to, zoom))
+  List.filled_by(16 * zoom + 1, at => {
+    part = F64(at) / F64(16 * zoom)
+    (from.0 + (to.0 - from.0) * part, from.1 + (to.1 - from.1) * part)
+  })
+}
+
+fn gap(a: (F64, F64), b: (F64, F64)) -> F64 { max((a.0 - b.0).abs(), (a.1 - b.1).abs()) }
+
+test "at each zoom, every dot is on a line, and the lines have no gaps" (seed: u64) {
+  drawing = Editor.new(each(Design.sample(), engineered(seed)))
+  steps = drawing.study.lines.flat_map(line => line.steps)
+  for (size, zoom) in [sizes[0]] + sizes[3..] {
+    seen = look_at(App { editor: drawing }, size, zoom)
+    for spot, crossings in steps.group_by(step => step.spot) {
+      (dots, paths) = (seen.dots(spot), crossings.map(step => places_along(step, zoom)))
+
+      // A dot covers half a dot each way from its middle, and the nearest place adds an eighth.
+      expect dots.all(dot => paths.any(path => path.any(place => gap(dot, place) <= 0.63)))
+
+      // A line can be hidden by a mark, and can cut a corner between two dots.
+      if seen.cell(spot).any(glyph => glyph is '◎' | '+' | '↑' | '↓' | '▲') { continue }
+      for path in paths {
+        if gap(path[0], path[path.size - 1]) <= 1.0 { continue }
+        expect path.all(place => dots.any(dot => gap(dot, place) <= 1.5))
+      }
+    }
+  }
+}
+
+test "each line has an arrow where it meets the surface, unless a mark hides it" (seed: u64) {
+  drawing = Editor.new(each(Design.sample(), engineered(seed)))
+  for (size, zoom) in [sizes[0], sizes[4]] {
+    seen = look_at(App { editor: drawing }, size, zoom)
+    for line in drawing.study.lines {
+      (first, last) = (line.steps[0], line.steps[line.steps.size - 1])
+      for (spot, point) in [(first.spot, first.from), (last.spot, last.to)] {
+        if drawing.plan().is_drain(spot) { continue }
+        inside = (point.x * F64(zoom)).floor().to_int_clamped(0, zoom - 1)
+        expect seen.cell(spot)[inside] is '↑' | '↓' | '▲' | '+'
+      }
+    }
+  }
+}
