@@ -136,6 +136,9 @@ pub fn Field.head(self, spot: Spot) -> F64? {
   match @readings.at(spot) {
     :dry => none
     :level_with(water) => @plan.level_of(water)
+    // It's counted up from the lower water, so that rounding can't take it below that.
+    :between(share) if @plan.fall() < 0.0 =>
+      @plan.level_of(:reservoir) - @plan.fall() * share.tailwater
     :between(share) => @plan.level_of(:tailwater) + @plan.fall() * share.reservoir
   }
 }

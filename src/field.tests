@@ -37,6 +37,15 @@ test "soils in a row add their resistances" {
   expect (flow * resistance / 7.0 - 1.0).abs() < 1e-12
 }
 
+test "rounding never puts a head under an empty reservoir's level, where it would show as -0.00" {
+  // Behind five screens of clay, the tailwater's share is less than the rounding in the
+  // reservoir's.
+  var plan = walled(Design { ..Design.on(:gravel), reservoir: 0, tailwater: 800 }, (0, 5), (27, 5))
+  for column in 15..=27 by 3 { plan = painted(plan, (column, 0), (column, 4), :soil(:clay)) }
+  settled = settle(plan)
+  expect grid.all_spots.all(spot => (settled.head(spot) else 0.0) >= 0.0)
+}
+
 // The head at which a cell would pass on all that it takes in. It uses nothing of the solver's.
 fn model_head(settled: Field, column: grid.Column, row: grid.Row) -> F64 {
   plan = settled.plan
@@ -62,6 +71,6 @@ test "every reading obeys Darcy's law, and lies between the two levels" (seed: u
   for spot in grid.all_spots {
     head = settled.head(spot) else continue
     expect (head - model_head(settled, spot.column, spot.row)).abs() < 1e-12
-    expect min(upstream, downstream) - 1e-12 <= head <= max(upstream, downstream) + 1e-12
+    expect min(upstream, downstream) <= head <= max(upstream, downstream) + 1e-12
   }
 }
