@@ -34,6 +34,8 @@ pub fn beyond(plan: Design, spot: Spot, side: Side) -> Beyond {
 
 // The flow through a face for each meter of head across it, in m³ a second for a meter of dam.
 fn conductance(plan: Design, spot: Spot, side: Side) -> F64 {
+  claim 0.0 <= result <= 1.0
+
   match beyond(plan, spot, side) {
     :sealed => 0.0
     :water(_) => 1.0 / resistance(plan, spot, side)
@@ -158,6 +160,11 @@ pub fn Field.unit_flow(self, spot: Spot, side: Side) -> F64 {
   claim if @plan.is_wall(spot) { result == 0.0 }
   claim if spot.neighbor(side) is some(next) and @plan.is_wall(next) { result == 0.0 }
 
+  // Nor does anything flow in ground that walls seal from either water.
+  claim if is_cut_off(@plan, :reservoir, spot) or is_cut_off(@plan, :tailwater, spot) {
+    result == 0.0
+  }
+
   there: Reading = match beyond(@plan, spot, side) {
     :sealed => return 0.0
     :water(water) => :level_with(water)
@@ -166,6 +173,11 @@ pub fn Field.unit_flow(self, spot: Spot, side: Side) -> F64 {
 
   // Ground that is cut off has only more of the same beside it.
   (some(from), some(to)) = (@readings.at(spot).share(), there.share()) else return 0.0
+  prove if is_cut_off(@plan, :reservoir, spot) { not @upstream.has(spot) }
+  prove if is_cut_off(@plan, :tailwater, spot) { not @downstream.has(spot) }
+  prove if not @upstream.has(spot) { there is :level_with(:tailwater) }
+  prove if not @downstream.has(spot) { there is :level_with(:reservoir) }
+  prove if not (@upstream.has(spot) and @downstream.has(spot)) { from.drop_to(to) == 0.0 }
   conductance(@plan, spot, side) * from.drop_to(to)
 }
 
@@ -173,6 +185,9 @@ pub fn Field.unit_flow(self, spot: Spot, side: Side) -> F64 {
 pub fn Field.flow(self, spot: Spot, side: Side) -> F64 {
   claim if @plan.is_wall(spot) { result == 0.0 }
   claim if spot.neighbor(side) is some(next) and @plan.is_wall(next) { result == 0.0 }
+  claim if is_cut_off(@plan, :reservoir, spot) or is_cut_off(@plan, :tailwater, spot) {
+    result == 0.0
+  }
 
   @unit_flow(spot, side) * @plan.fall()
 }

@@ -10,6 +10,11 @@ pub type Study {
   pub readonly lines: List<Line>,
   pub readonly results: Results,
 }
+  // The heads, the lines and the figures are all worked out from this one design.
+  claim identical(@settled, field.settle(@settled.plan))
+  claim identical(@lines, flow_lines.trace_all(@settled))
+  claim identical(@results, results.measure(@settled))
+
   claim every line in @lines { stays_in_open_ground(@settled.plan, line.steps) }
 
 pub fn Study.of(plan: Design) -> Study {
