@@ -165,6 +165,8 @@ pub fn Field.unit_flow(self, spot: Spot, side: Side) -> F64 {
     result == 0.0
   }
 
+  claim if @head(spot) is none { result == 0.0 }
+
   there: Reading = match beyond(@plan, spot, side) {
     :sealed => return 0.0
     :water(water) => :level_with(water)
@@ -188,6 +190,8 @@ pub fn Field.flow(self, spot: Spot, side: Side) -> F64 {
   claim if is_cut_off(@plan, :reservoir, spot) or is_cut_off(@plan, :tailwater, spot) {
     result == 0.0
   }
+
+  claim if @head(spot) is none { result == 0.0 }
 
   @unit_flow(spot, side) * @plan.fall()
 }

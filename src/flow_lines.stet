@@ -25,9 +25,14 @@ pub spec fn stays_in_open_ground(plan: Design, steps: [Step]) -> Bool {
     and every at in 1..steps.size { share_a_face(steps[at - 1].spot, steps[at].spot) }
 }
 
+pub spec fn stays_in_wet_ground(settled: Field, steps: [Step]) -> Bool {
+  every step in steps { settled.head(step.spot) is not none }
+}
+
 // There are no lines if no water moves.
 pub fn trace_all(settled: Field) -> List<Line> {
   claim every line in result { stays_in_open_ground(settled.plan, line.steps) }
+  claim every line in result { stays_in_wet_ground(settled, line.steps) }
 
   if settled.plan.fall() == 0.0 { return [] }
   sources(settled).map(((spot, along)) => follow(settled, spot, Gate { side: :top, along }))
@@ -35,15 +40,20 @@ pub fn trace_all(settled: Field) -> List<Line> {
 
 // Where each line leaves the reservoir's bed: in the middle of its part of the inflow.
 fn sources(settled: Field) -> List<(Spot, F64)> {
-  claim every source in result { not settled.plan.is_wall(source.0) }
+  claim every source in result { settled.head(source.0) is not none }
 
   bed = grid.box(Spot.at(0, 0), Spot.at(settled.plan.dam.heel - 1, 0))
   total = bed.sum(spot => -settled.unit_flow(spot, :top))
   var found = List<(Spot, F64)>(), passed = 0.0
   for spot in bed {
+    invariant every source in found { settled.head(source.0) is not none }
+
     inflow = -settled.unit_flow(spot, :top)
     for line in 0..count {
+      invariant every source in found { settled.head(source.0) is not none }
+
       mark = total * (F64(line) + 0.5) / F64(count)
+      prove if inflow == 0.0 { not (passed <= mark < passed + inflow) }
       if passed <= mark < passed + inflow { found.push((spot, (mark - passed) / inflow)) }
     }
 
@@ -55,18 +65,23 @@ fn sources(settled: Field) -> List<(Spot, F64)> {
 
 // This ends, since each step is to a cell with a lower head.
 fn follow(settled: Field, start: Spot, first_gate: Gate) -> Line {
-  proved require not settled.plan.is_wall(start)
+  proved require settled.head(start) is not none
   claim stays_in_open_ground(settled.plan, result.steps)
+  claim stays_in_wet_ground(settled, result.steps)
 
   var steps = List<Step>(), spot = start, entry = first_gate
   loop {
+    invariant settled.head(spot) is not none and stays_in_wet_ground(settled, steps)
+
     exit = exit_from(settled, spot, entry) else {
       steps.push(Step { spot, from: entry.point(), to: Point { x: 0.5, y: 0.5 } })
       break
     }
 
     steps.push(Step { spot, from: entry.point(), to: exit.point() })
-    spot = spot.neighbor(exit.side) else break
+    next = spot.neighbor(exit.side) else break
+    proof field.wet_ground_has_a_reading(settled, :reservoir, spot, next)
+    spot = next
     entry = Gate { side: exit.side.turned(2), along: 1.0 - exit.along }
   }
 

@@ -43,6 +43,9 @@ pub fn Results.new(balance: Balance, figures: Figures) -> Results {
 }
 
 pub fn measure(settled: Field) -> Results {
+  claim if result.final is some(figures) { identical(figures.leakage, result.balance.outflow) }
+  claim if result.final?.exit is some(exit) { settled.head(exit.spot) is not none }
+
   balance = balance_of(settled)
   Results.new(balance, Figures {
     leakage: balance.outflow,
@@ -93,11 +96,17 @@ fn uplift_of(settled: Field) -> Uplift {
 
 // The steepest gradient in soil at any of the chosen faces, of those that water leaves by.
 fn steepest(settled: Field, is_outlet: fn(Spot, Side) -> Bool) -> Gradient? {
+  claim if result is some(found) { settled.head(found.spot) is not none }
+
   var gradients = List<Gradient>()
   for spot in grid.all_spots {
+    invariant every found in gradients { settled.head(found.spot) is not none }
+
     cell = settled.plan.cells.at(spot)
     if cell.work is not :nothing { continue }
     for side in Side.all {
+      invariant every found in gradients { settled.head(found.spot) is not none }
+
       if not is_outlet(spot, side) { continue }
       slope = settled.flow(spot, side) / (cell.permeability() * side.length())
       if slope > 0.0 { gradients.push(Gradient { slope, spot }) }

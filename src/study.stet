@@ -2,7 +2,7 @@
 // lines and figures can't fall behind its design.
 import ./design { Design }
 import ./field { Field }
-import ./flow_lines { Line, stays_in_open_ground }
+import ./flow_lines { Line, stays_in_open_ground, stays_in_wet_ground }
 import ./results { Results }
 
 pub type Study {
@@ -16,6 +16,7 @@ pub type Study {
   claim identical(@results, results.measure(@settled))
 
   claim every line in @lines { stays_in_open_ground(@settled.plan, line.steps) }
+  claim every line in @lines { stays_in_wet_ground(@settled, line.steps) }
 
 pub fn Study.of(plan: Design) -> Study {
   claim result.settled.plan == plan
