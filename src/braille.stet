@@ -45,6 +45,8 @@ fn dot_at(place: F64, count: Int) -> Int? {
 }
 
 pub fn glyph(dots: u8) -> Char {
+  claim result is '\u{2800}'..='⣿'
+
   Char.of(blank + u32(dots)) else panic("braille is a whole block")
 }
 

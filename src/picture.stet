@@ -4,7 +4,7 @@ import extra/tui { Frame, Style }
 import ./braille
 import ./design { Dam, Design }
 import ./editor { Editor }
-import ./flow_lines { Line, Point }
+import ./flow_lines { Point }
 import ./field { Field }
 import ./grid { Spot }
 import ./results
@@ -22,7 +22,20 @@ const sky_rows = design.dam_height_cm / tiles.row_cm
 type Place = (Int, Int)
 
 // A cell takes `zoom` characters each way, and (0, 0) is at this column and row of the frame.
-data Layout { zoom: Int, column: Int, row: Int }
+data Layout { zoom: Zoom, column: Int, row: Int }
+
+type Zoom = Int where it >= 1
+
+spec fn Layout.is_in(self, place: Place, spot: Spot) -> Bool {
+  place.0 >= 0 and place.1 >= 0 and place.0 / @zoom == spot.column and place.1 / @zoom == spot.row
+}
+
+// Whichever cell this character belongs to, the tile tells the truth about it.
+spec fn Layout.may_show(self, settled: Field, place: Place, tile: Tile) -> Bool {
+  every spot: Spot {
+    if @is_in(place, spot) { tiles.is_true_to(settled, spot, tile.glyph) }
+  }
+}
 
 fn Layout.of(frame: Frame, cursor: Spot) -> Layout {
   (wide, tall) = (frame.columns - margin, frame.rows)
@@ -42,6 +55,8 @@ fn offset(room: Int, size: Int, focus: Int) -> Int {
 
 // The characters that a cell takes.
 fn Layout.places(self, spot: Spot) -> List<Place> {
+  claim every place in result { @is_in(place, spot) }
+
   List.filled_by(
     @zoom * @zoom,
     at => (spot.column * @zoom + at % @zoom, spot.row * @zoom + at / @zoom),
@@ -76,6 +91,13 @@ fn draw_section(
   coloring: Coloring,
   selection: Set<Spot>,
 ) {
+  // Nothing is drawn over a wall or over cut-off ground, and no other ground is crossed out.
+  claim before Layout.put(used, _, place, tile) {
+    used == layout and layout.may_show(shown.settled, place, tile)
+  }
+
+  claim never uses Frame.put except [Layout.put, draw_scale]
+
   draw_sky(edit frame, layout, shown.settled.plan)
   draw_ground(edit frame, layout, shown, coloring, selection)
   draw_uplift(edit frame, layout, shown.settled)
@@ -108,7 +130,7 @@ fn draw_ground(
   coloring: Coloring,
   selection: Set<Spot>,
 ) {
-  dots = line_dots(layout, shown.lines)
+  dots = line_dots(layout, shown)
   for spot in grid.all_spots {
     var plain = tiles.ground(shown.settled, spot, coloring)
     if selection.has(spot) { plain.paper = tiles.selection_color }
@@ -123,10 +145,18 @@ fn draw_ground(
   }
 }
 
+spec fn Layout.is_wet(self, settled: Field, place: Place) -> Bool {
+  every spot: Spot {
+    if @is_in(place, spot) { settled.head(spot) is not none }
+  }
+}
+
 // A step is drawn only on its own cell's characters, so a line never spills onto a wall.
-fn line_dots(layout: Layout, lines: [Line]) -> Map<Place, u8> {
+fn line_dots(layout: Layout, shown: Study) -> Map<Place, u8> {
+  claim every place, _ in result { layout.is_wet(shown.settled, place) }
+
   var dots = Map<Place, u8>()
-  for line in lines {
+  for line in shown.lines {
     for step in line.steps {
       for place in layout.places(step.spot) {
         found = braille.stroke(layout.within(place, step.from), layout.within(place, step.to))

@@ -84,7 +84,16 @@ pub fn head_band(band: Band) -> Tile {
 
 pub type Coloring = soils | heads
 
+// A wall looks like a wall, and soil is crossed out exactly when it has no reading.
+pub spec fn is_true_to(settled: Field, spot: Spot, glyph: Char) -> Bool {
+  work = settled.plan.cells.at(spot).work
+  (glyph == '█') == (work is :wall)
+    and (glyph == '╳') == (work is :nothing and settled.head(spot) is none)
+}
+
 pub fn ground(settled: Field, spot: Spot, coloring: Coloring) -> Tile {
+  claim is_true_to(settled, spot, result.glyph)
+
   cell = settled.plan.cells.at(spot)
   tile = material(cell)
   if cell.work is not :nothing { return tile }
