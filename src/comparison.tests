@@ -1,0 +1,99 @@
+import system { FakeDisk }
+import extra/tui { Frame }
+import ./design { Design }
+import ./editor { Editor }
+import ./shelf_file
+import ./sketches { engineered, full_cutoff, pocket }
+import ./study { Study }
+import ./tiles { Coloring }
+import ./view
+import ./wording
+
+with Fs, Disk, FileInfo, FileControl = FakeDisk.new()
+
+const path: Path = "designs.json"
+
+// Starts with the first design on the board, and the others saved as "row 1", "row 2" and so on.
+fn app_with(plans: [Design]) -> App {
+  for row in 1..plans.size { _ = shelf_file.set(path, "row {row}", plans[row], none) }
+  App { ..App.new(shelf_file.load(path)), editor: Editor.new(plans[0]) }
+}
+
+fn lines_after(edit state: App, keys: Str) -> List<Text> {
+  var session = ui.Session.new((80, 30))
+  session.send_keys(keys, uses_alt: false)
+  screen =
+    session.render((edit provider) => with ui.View = edit provider { view.show(edit state, path) })
+
+  screen.text().lines().map(line => Text(line))
+}
+
+// Under a line of text and the table, and above two more lines, is the picture of this design.
+fn shows_picture(lines: [Text], table_rows: Size, plan: Design, coloring: Coloring) -> Bool {
+  shown = lines[2 + table_rows..lines.size - 2]
+  var alone = Frame.new((80, shown.size))
+  picture.draw_study(edit alone, Study.of(plan), coloring)
+  shown.join("\n").trim_end() == alone.text().trim_end()
+}
+
+const four: List<Design> = [Design.sample(), full_cutoff(), pocket(), Design.on(:clay)]
+
+test "the picture is of the row that's selected, and Enter opens that design" {
+  (keys, row) = each(("", 0), ("j", 1), ("\x1b[B\x1b[B", 2), ("jjjjj", 3), ("jjk", 1), ("jkk", 0))
+  var state = app_with(four)
+  lines = lines_after(edit state, "c{keys}")
+  for at, plan in four { expect shows_picture(lines, 4, plan, :soils) == (at == row) }
+
+  expect shows_picture(lines_after(edit state, "v"), 4, four[row], :heads)
+  _ = lines_after(edit state, "\r")
+  expect state.editor.plan() == four[row]
+}
+
+test "after a delete, the picture is of the row that's then selected" {
+  (keys, shown) = each(("cjdy", 2), ("cjjjdy", 2), ("cjjdy", 3))
+  var state = app_with(four)
+  expect shows_picture(lines_after(edit state, keys), 3, four[shown], :soils)
+}
+
+test "the picture follows the selection down a table that scrolls" {
+  plans = List.filled_by(13, seed => engineered(u64(seed)))
+  var state = app_with(plans)
+  expect shows_picture(lines_after(edit state, "c" + "j".repeat(11)), 10, plans[11], :soils)
+}
+
+// A design's four figures: the number that is compared, if it can be, and the text for it.
+fn figures_of(plan: Design) -> [(F64?, Text); 4] {
+  found = Study.of(plan).results.final else panic("it isn't final")
+  [
+    (found.leakage, wording.amount(found.leakage)),
+    (if found.uplift.unread > 0 { none } else { found.uplift.force }, wording.uplift(found.uplift)),
+    (found.exit?.slope else 0.0, wording.gradient(found.exit)),
+    (found.drain?.slope else 0.0, wording.gradient(found.drain)),
+  ]
+}
+
+test "each row has its own design's figures, and the least in each column is marked" (seed: u64) {
+  plans = List.filled_by(4, row => engineered(seed +% u64(row)))
+  var state = app_with(plans)
+  (lines, table) = (lines_after(edit state, "c"), plans.map(plan => figures_of(plan)))
+  expect lines[1].words().list().join(" ") == "Design Levels Leakage Uplift Exit grad. Into drains"
+  for row, plan in plans {
+    var expected = if row == 0 { "(being drawn)" } else { "row {row}" }
+    expected += " {(F64(plan.reservoir) / 100.0).to_fixed(1)}"
+    expected += "/{(F64(plan.tailwater) / 100.0).to_fixed(1)}"
+    for column, (value, text) in table[row] {
+      least = table.filter_map(figures => figures[column].0).min() else 0.0
+      is_best = value is some(own) and own <= least * 1.0001
+      expected += if is_best { " *{text}" } else { " {text}" }
+    }
+
+    expect lines[2 + row].words().list().join(" ") == expected
+  }
+}
+
+test "it warns if either level differs" {
+  other = Design { ..Design.on(:clay), reservoir: each(800, 850), tailwater: each(100, 150) }
+  var state = app_with([Design.sample(), Design.on(:silt), other])
+  is_warned = lines_after(edit state, "c").any(line => line.contains("levels differ"))
+  expect is_warned == (other.reservoir != 800 or other.tailwater != 100)
+}
