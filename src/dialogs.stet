@@ -2,8 +2,18 @@
 import extra/term_ui as ui
 import ./app { App }
 import ./help
+import ./shelf_file
 
 pub fn show(edit state: App, path: Path) {
+  // What's given up is the very design that the question was about.
+  claim before shelf_file.set(_, name, plan, expendable) {
+    match old state.question {
+      some(:replace(had)) => expendable == had.value
+      some(:delete(entry)) => name == entry.name and plan is none and expendable == entry.plan()
+      else => expendable is none
+    }
+  }
+
   question = state.question else return
   match question {
     :name_to_save => ui.dialog("name", "Save the design as", () => {
@@ -31,6 +41,8 @@ pub fn show(edit state: App, path: Path) {
 
 // Returns true when the user says yes. Either answer closes the dialog.
 fn confirm(edit state: App, verb: Str, message: Str) -> Bool {
+  claim if result { ui.is_pressed(key: :char('y')) returned true }
+
   var is_confirmed = false
   ui.dialog(verb, "{verb}?", () => {
     ui.text(message)

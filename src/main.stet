@@ -11,6 +11,10 @@ import ./shelf
 import ./shelf_file
 import ./view
 
+// The only way to change a file is through the view, whose claim says when it may.
+claim never uses files except [files.read, shelf_file.set]
+claim never uses shelf_file.set except [view.show]
+
 // Shows the water that creeps under a dam. Designs are saved in FILE, or else in seepage.json.
 data Options { file: cli.File? }
 

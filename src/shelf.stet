@@ -16,6 +16,7 @@ pub data Taken { by: Frozen<Design> }
 pub fn Shelf.set(edit self, name: Str, plan: Design?, expendable: Design?) {
   claim fails == ((old @designs).get(name) is some(had) and had != expendable and had != plan)
   claim if succeeds { @designs.get(name) == plan }
+  claim every other, _ in @designs { other == name or (old @designs).has(other) }
 
   // No saved design is lost or changed, but for the one that the user gave up.
   claim every other, had in old @designs {

@@ -14,6 +14,10 @@ pub fn load(path: Path) -> Shelf {
 
 // Does `Shelf.set` on what the file holds now, and returns what it then holds.
 pub fn set(path: Path, name: Str, plan: Design?, expendable: Design?) -> Shelf {
+  claim before Shelf.set(_, named, kept, given_up) {
+    named == name and kept == plan and given_up == expendable
+  }
+
   var latest = Shelf.new()
   io.update(path, wait: time_to_wait, source => {
     latest = if source is some(saved) { Shelf.from_json(saved) } else { Shelf.new() }

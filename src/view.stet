@@ -11,10 +11,16 @@ import ./hints
 import ./keys
 import ./picture
 import ./readout
+import ./shelf_file
 import ./tiles
 
 // This runs again after every key, so it changes the state only inside a handler.
 pub fn show(edit state: App, path: Path) {
+  // A saved design is given up only after a yes.
+  claim before shelf_file.set(_, _, _, expendable) {
+    expendable is none or last dialogs.confirm returned true
+  }
+
   if state.is_comparing { comparison.show(edit state) } else { drawing_board(edit state, path) }
   if ui.is_pressed(:char('v')) { state.switch_coloring() }
   if ui.is_pressed(:char('?')) { state.question = :help }
