@@ -37,6 +37,12 @@ test "it says so if there's no terminal" {
   expect main() == 1 and Log.lines.any(line => line.contains("can't use the terminal"))
 }
 
+test "a file that can't be read isn't taken for an empty one" {
+  Fs.files["seepage.json/inside"] = []
+  Stdin.after(1s, "q")
+  expect main() == 1 and Log.lines.any(line => line.contains("can't read the saved designs"))
+}
+
 test "a file that isn't a shelf of designs is left alone" {
   Fs.files["seepage.json"] = copy "shopping list".bytes
   Stdin.after(1s, "s\rq")

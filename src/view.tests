@@ -8,7 +8,13 @@ const path: Path = "designs.json"
 
 // Returns the text on the screen after these keys are typed.
 fn screen_after(keys: Str, size: (Int, Int) = (80, 24)) -> Text {
-  var state = App.new(shelf_file.load(path)), session = ui.Session.new(size)
+  var state = App.new(shelf_file.load(path))
+  type_into(edit state, keys, size)
+}
+
+// The same, for a run that has started already.
+fn type_into(edit state: App, keys: Str, size: (Int, Int) = (80, 24)) -> Text {
+  var session = ui.Session.new(size)
   session.send_keys(keys, uses_alt: false)
   frame = session.render((edit provider) => with ui.View = edit provider { show(edit state, path) })
   frame.text()
@@ -63,6 +69,22 @@ test "the levels are set by keys, and a refusal is explained until the next key"
   expect screen_after("+]]").contains("reservoir 8.5 m  tailwater 2.0 m")
   expect screen_after("-[[[").contains("can't be lower than the ground")
   expect not screen_after("-[[[j").contains("can't be lower than the ground")
+}
+
+test "a key does the same as its twin" {
+  (key, twin) = each(
+    ("\x1b[A", "k"),
+    ("\x1b[B", "j"),
+    ("\x1b[C", "l"),
+    ("\x1b[D", "h"),
+    ("\r", " "),
+    ("=", "+"),
+    (" \x7f", " x"),
+    (" \x1b[3~", " x"),
+    ("b\x1b", "bb"),
+  )
+
+  expect screen_after("j{key}") == screen_after("j{twin}")
 }
 
 test "u undoes, and U redoes" {
@@ -127,6 +149,53 @@ test "a save that fails says so, and the design still counts as unsaved" {
   Fs.free_bytes = 0
   screen = screen_after("+s\r")
   expect screen.contains("Not saved: ") and screen.contains("Seepage (not saved)")
+}
+
+test "a suggested name is never one that's taken" {
+  _ = screen_after("s\r+s\rcjdy")
+  expect screen_after("-s\r").contains("Saved as design 3.")
+  expect saved_names() == ["design 2", "design 3"]
+}
+
+test "a design that another run changes during the question isn't replaced unseen" {
+  _ = screen_after("sa\r")
+  var state = App.new(shelf_file.load(path))
+  _ = type_into(edit state, "+sa\r")
+  _ = screen_after("-sa\ry")
+
+  expect type_into(edit state, "y").contains("Replace?") and saved_reservoir("a") == 750
+  expect type_into(edit state, "y").contains("Saved as a.") and saved_reservoir("a") == 850
+}
+
+test "a file that's damaged while the program runs is reported, and left alone" {
+  _ = screen_after("sa\r")
+  var state = App.new(shelf_file.load(path))
+  Fs.files["designs.json"] = copy "notes".bytes
+  (keys, message) = each(
+    ("+sb\r", "Not saved, as the file is damaged"),
+    ("c", "The file is damaged"),
+    ("cjdy", "Not deleted, as the file is damaged"),
+  )
+
+  expect type_into(edit state, keys).contains(message) and Fs.files["designs.json"] == "notes"
+}
+
+fn quits_after(keys: Str) -> Bool {
+  var state = App.new(shelf_file.load(path)), session = ui.Session.new((80, 24))
+  session.send_keys(keys, uses_alt: false)
+  _ = session.render((edit provider) => with ui.View = edit provider { show(edit state, path) })
+  session.has_quit()
+}
+
+test quits_after {
+  "q"      => true
+  "+q"     => false
+  "+qy"    => true
+  "+qn"    => false
+  "+q\r"   => false
+  "+cq"    => false
+  "+s\rq"  => true
+  "+s\r+q" => false
 }
 
 test "quitting asks only about unsaved work" {
