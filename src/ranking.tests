@@ -15,6 +15,11 @@ test "the least wins each measure, and ties share it" {
   expect winners(:uplift, all) == [false, true, false]
 }
 
+test "a tie is within 0.01%, and no more" {
+  expect winners(:leakage, [made(5.0, 1.0), made(5.0004, 1.0), made(5.0006, 1.0)])
+    == [true, true, false]
+}
+
 test "a figure that isn't final, or leaves out some of the base, neither wins nor beats another" {
   all = [made(5.0, 700.0), made(6.0, 10.0, unread: 3), made(1.0, 1.0, inflow: 2.0)]
   expect winners(each(Measure.leakage, Measure.uplift), all) == [true, false, false]

@@ -1,6 +1,7 @@
 // A Session runs the view with no terminal.
 import system { FakeDisk }
 import ./shelf_file
+import ./sketches { engineered }
 
 with Fs, Disk, FileInfo, FileControl = FakeDisk.new()
 
@@ -64,6 +65,44 @@ test "the cursor reads the head and the pressure" {
     .contains("At 48 m, 23 m deep: silt, head 1.00 m, pressure 235.4 kPa")
   expect screen_after("\x1b[B\x1b[1;2D").contains("At 39 m, 3 m deep")
 }
+
+test "in any design, the cursor reads its own cell" (seed: u64) {
+  var drawing = Editor.new(engineered(seed))
+  for row in 0..grid.rows {
+    depth = 2 * row + 1
+    text = cursor_text(drawing)
+    expect text.starts_with("At {47 - row} m, {depth} m deep: ")
+    if drawing.study.settled.head(grid.Spot.at(47 - row, row)) is some(head) {
+      pressure = 9.81 * (head + F64(depth))
+      expect text.ends_with(", head {head.to_fixed(2)} m, pressure {pressure.to_fixed(1)} kPa")
+    } else {
+      expect text.ends_with(
+        if drawing.plan().is_wall(drawing.cursor) { "wall, sealed" } else { "no reading" }
+      )
+    }
+
+    drawing.apply(:move(:bottom))
+    drawing.apply(:move(:left))
+  }
+}
+
+test "each number paints what README.md says, and is marked in the palette" {
+  (key, name) =
+    each((1, "gravel"), (2, "sand"), (3, "silt"), (4, "clay"), (5, "wall"), (6, "drain"))
+  var state = App {}, session = ui.Session.new((80, 24))
+  session.send_keys("{key} ", uses_alt: false)
+  frame = session.render((edit provider) => with ui.View = edit provider { show(edit state, path) })
+  expect frame.text().contains("At 47 m, 1 m deep: {name},")
+  expect frame.runs()[20].filter(run => run.style.reverse).map(run => run.text) == ["{key} {name}"]
+}
+
+test "< moves the heel and > the toe" {
+  var state = App {}
+  _ = type_into(edit state, "H<LL>")
+  expect state.editor.plan().dam == design.Dam { heel: 39, toe: 55 }
+}
+
+test "a box says how large it is" { expect screen_after("bHj").contains("BOX 9×4 m") }
 
 test "the levels are set by keys, and a refusal is explained until the next key" {
   expect screen_after("+]]").contains("reservoir 8.5 m  tailwater 2.0 m")
@@ -256,6 +295,10 @@ test "the help fits on the screen, and takes the keys until it's closed" {
 
 test "n starts again on plain sand, and can be undone" {
   expect screen_after("+n").contains("Uplift 883 kN/m") and screen_after("+nu") == screen_after("+")
+}
+
+test "the pen is lifted when a design is opened, so moving doesn't draw on it" {
+  expect screen_after("pnj") == screen_after("nj")
 }
 
 const every_key = "hjklHJKL123456 xpbr+-[]<>uUnvscd?qy\r\x1b\t"
