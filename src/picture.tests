@@ -3,7 +3,7 @@ import system { FakeDisk }
 import extra/term_ui as ui
 import ./app { App }
 import ./darcy
-import ./sketches { engineered }
+import ./sketches { channel, engineered }
 import ./view
 
 with Fs, Disk, FileInfo, FileControl = FakeDisk.new()
@@ -218,4 +218,54 @@ test "each line has an arrow where it meets the surface, unless a mark hides it"
       }
     }
   }
+}
+
+test "at each size, the scale marks true heights, and each water stands at its level" (
+  reservoir: design.Level,
+  tailwater: design.Level,
+) {
+  drawing = Editor.new(Design { ..Design.sample(), reservoir, tailwater })
+  for (size, zoom) in [sizes[0], sizes[4]] {
+    seen = look_at(App { editor: drawing }, size, zoom)
+
+    // A mark underlines the row above its height.
+    for meters in -24..=8 by 4 {
+      line = seen.glyphs[seen.top - meters / 2 * zoom - 1]
+      expect line[seen.left - 4..seen.left] == "{meters}_".pad_start(4).char_list()
+    }
+
+    // An eighth of a character is 25 cm at the smallest zoom, and a full one is a wave.
+    for (x, level) in [(0, reservoir), (76 * zoom - 1, tailwater)] {
+      var eighths = 0
+      for y in -5 * zoom..0 {
+        glyph = seen.glyph(x, y) else panic("the sky is off the screen")
+        eighths += " ▁▂▃▄▅▆▇~".char_list().find(glyph) else panic("it isn't water")
+      }
+
+      expect eighths == level * zoom / 25
+    }
+  }
+}
+
+fn runs_of(drawing: Editor) -> List<tui.Run> {
+  var frame = Frame.new((80, 17))
+  draw(edit frame, drawing, :soils)
+  frame.runs().flat_map(row => row)
+}
+
+test "the steepest exit is green, yellow or red, by its risk" {
+  choices: [(Int, tui.Color); 3] = [(200, :green), (500, :yellow), (1000, :red)]
+  (reservoir, color) = choices[each(0..3)]
+
+  // These give gradients of 1/4, 5/8 and 5/4.
+  plan = Design { ..channel(:sand, 38), reservoir, tailwater: 0 }
+  marks = runs_of(Editor.new(plan)).filter(run => run.text.contains("▲"))
+  expect marks.map(run => run.style.background) == [color]
+}
+
+test "a box is shaded from its corner to the cursor" {
+  var drawing = drawing_of(Design.on(:clay), Spot.at(10, 4))
+  for action in [editor.Action.toggle_box, :leap(:right), :leap(:bottom)] { drawing.apply(action) }
+  shaded = runs_of(drawing).filter(run => run.style.background == tiles.selection_color)
+  expect shaded.sum(run => run.text.char_count()) == 9 * 4 - 2  // Two corners have a cursor.
 }
