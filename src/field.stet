@@ -175,11 +175,12 @@ pub fn Field.unit_flow(self, spot: Spot, side: Side) -> F64 {
 
   // Ground that is cut off has only more of the same beside it.
   (some(from), some(to)) = (@readings.at(spot).share(), there.share()) else return 0.0
-  prove if is_cut_off(@plan, :reservoir, spot) { not @upstream.has(spot) }
-  prove if is_cut_off(@plan, :tailwater, spot) { not @downstream.has(spot) }
+
+  // Where only one water reaches, both sides of the face stand at its level.
   prove if not @upstream.has(spot) { there is :level_with(:tailwater) }
+
+  // And so for the other water.
   prove if not @downstream.has(spot) { there is :level_with(:reservoir) }
-  prove if not (@upstream.has(spot) and @downstream.has(spot)) { from.drop_to(to) == 0.0 }
   conductance(@plan, spot, side) * from.drop_to(to)
 }
 

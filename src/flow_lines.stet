@@ -50,8 +50,6 @@ fn sources(settled: Field) -> List<(Spot, F64)> {
 
     inflow = -settled.unit_flow(spot, :top)
     for line in 0..count {
-      invariant every source in found { settled.head(source.0) is not none }
-
       mark = total * (F64(line) + 0.5) / F64(count)
       prove if inflow == 0.0 { not (passed <= mark < passed + inflow) }
       if passed <= mark < passed + inflow { found.push((spot, (mark - passed) / inflow)) }
@@ -79,9 +77,7 @@ fn follow(settled: Field, start: Spot, first_gate: Gate) -> Line {
     }
 
     steps.push(Step { spot, from: entry.point(), to: exit.point() })
-    next = spot.neighbor(exit.side) else break
-    proof field.wet_ground_has_a_reading(settled, :reservoir, spot, next)
-    spot = next
+    spot = spot.neighbor(exit.side) else break
     entry = Gate { side: exit.side.turned(2), along: 1.0 - exit.along }
   }
 

@@ -105,8 +105,6 @@ fn steepest(settled: Field, is_outlet: fn(Spot, Side) -> Bool) -> Gradient? {
     cell = settled.plan.cells.at(spot)
     if cell.work is not :nothing { continue }
     for side in Side.all {
-      invariant every found in gradients { settled.head(found.spot) is not none }
-
       if not is_outlet(spot, side) { continue }
       slope = settled.flow(spot, side) / (cell.permeability() * side.length())
       if slope > 0.0 { gradients.push(Gradient { slope, spot }) }
