@@ -33,14 +33,20 @@ The ground is 76 m long and 24 m deep, in cells 1 m wide and 2 m deep, under a s
 The grid is coarse, so this is for learning and not for real dams. Against the exact answers, a flat dam's leakage is 5% low, and a sheet pile's leakage and exit gradient are 9% low. The exit gradient is that of the top cell, so "safe" says nothing about the heave of a buried layer.
 
 ## What's proved
-- No water flows into or out of a wall's cell. Ground that walls seal from one water, even with one cell on a slant, reads the other water's level or nothing.
-- No flow line enters a wall, jumps one or slips between two corners.
+- No water flows into or out of a wall's cell. Ground that walls seal from one water, even with one cell on a slant, reads the other water's level or nothing, and no water moves in it. That the heads around a wall with a gap are right is only tested.
+- No flow line enters a wall or ground that has no reading, jumps a wall or slips between two corners. That there are lines at all, and where they run, is only tested.
 - Ground that walls cut off from all water has no reading. Ground that any water gets to has one.
-- A design has figures exactly when its inflow and outflow agree within 0.01%. That is checked after every change, and the screen says NOT FINAL if it fails. Adding up the two flows is only tested.
-- Saving to the list of designs, or deleting from it, loses or changes no design but the one that the user gave up. Asking the user, and reading and writing the file, are only tested.
+- At any size, the picture draws each wall as a wall, with no line or arrow on it, and crosses out soil exactly when it has no reading. The cursor, the scale and the dialogs are drawn on top, and aren't covered. That every cell is drawn, and where the picture sits on the screen, are only tested.
+- The heads, lines and figures that are kept with a design are the ones worked out from that design. That the screen shows those of the right design is only tested.
+- A design has figures exactly when its inflow and outflow agree within 0.01%, and its leakage is that outflow. The agreement is checked after every change. Adding up the two flows, and saying FINAL or NOT FINAL on the screen, are only tested.
+- An exit gradient is judged safe up to 1/3, boiling from 1, and marginal between them. The proof leaves out the 10⁻¹¹ just inside each end of marginal, where rounding is allowed for. Working out the gradient, and showing the verdict, are only tested.
+- Saving to the list of designs, or deleting from it, loses or changes no design but the one that was given up. One is given up only after `y` is pressed at a question, and the question to replace or delete gives up just the design that it was asked about. Nothing else in the program changes a file. The questions' words, and reading and writing the file, are only tested.
+
+The proofs are about calls that return. That the solver never panics and that every line ends are only tested.
 
 ## What's only tested
-- The heads and figures are right. They're tested against a plain statement of Darcy's law on random designs, and against textbook answers.
-- Every design balances, and wherever water moves it has eight unbroken lines.
-- The screen shows the results of the design that it shows, and the keys, undo and comparison do what they say.
-- Saved designs survive crashes, power cuts and other runs that save to the same file.
+- The heads, leakage, uplift and both gradients are right. They're tested against a plain statement of Darcy's law, on random designs with mixed soils, slabs, drains and the water running either way, and against textbook answers.
+- Every design balances, and wherever water moves it has eight unbroken lines. Each starts in the middle of its eighth of the leakage, and in designs with no drains it's tested to keep that share all the way.
+- Random designs are read back off the screen, from a terminal that scrolls to one where a cell takes four characters each way. The ground, lines, arrows and bars are where they should be, as are the waters and the scale.
+- The comparison gives each row its own figures, marks the least, and pictures the row that's selected. The keys and undo do what they say.
+- Saved designs survive crashes, power cuts and other runs that save to the same file. A file from an earlier version still means the same designs.
