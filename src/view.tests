@@ -242,6 +242,20 @@ test "quitting asks only about unsaved work" {
   expect not screen_after(each("q", "+uq", "+s\rq", "+qn")).contains("Quit?")
 }
 
+test "q asks if the saved copy has gone since this run saved it" {
+  var state = App {}
+  _ = type_into(edit state, "pJJpsa\r")
+  _ = screen_after(each("+sa\ry", "cjdy"))
+  expect type_into(edit state, "q").contains("This design isn't saved.")
+}
+
+test "q asks if the file has been damaged since this run saved to it" {
+  var state = App {}
+  _ = type_into(edit state, "pJJpsa\r")
+  Fs.files["designs.json"] = copy "notes".bytes
+  expect type_into(edit state, each("q", "cq")).contains("This design isn't saved.")
+}
+
 // The words of the table's row for a design.
 fn row_for(screen: Str, name: Str) -> List<Text> {
   line = screen.lines().first_where(line => line.starts_with(name)) else return []
