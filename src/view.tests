@@ -256,6 +256,43 @@ test "q asks if the file has been damaged since this run saved to it" {
   expect type_into(edit state, each("q", "cq")).contains("This design isn't saved.")
 }
 
+// What can happen to a design and its file while a run is open.
+type Happening = draw | undo | save | compare | other_replaces | other_deletes | damage | removal
+
+fn go_through(edit state: App, happening: Happening) {
+  match happening {
+    :draw => _ = type_into(edit state, "l ")
+    :undo => _ = type_into(edit state, "u")
+    :save => _ = type_into(edit state, "sa\ry")
+    :compare => _ = type_into(edit state, "cc")
+    :other_replaces => _ = screen_after("+sa\ry") catch _ { "" }
+    :other_deletes => _ = screen_after("cjdy") catch _ { "" }
+    :damage => Fs.files["designs.json"] = copy "notes".bytes
+    :removal => _ = Fs.files.swap_remove("designs.json")
+  }
+}
+
+// Whether a new run could get to this design without drawing it again.
+fn can_be_had_again(plan: Design) -> Bool {
+  if plan == Design.sample() { return true }
+  saved = shelf_file.load(path) catch _ { return false }
+  saved.designs.values().has(plan)
+}
+
+test "whatever happens to the file, I'm warned just when I drop a design that it doesn't hold" (
+  happenings: [Happening; 4],
+) {
+  var state = App {}
+  _ = type_into(edit state, " sa\r")
+  for happening in happenings { go_through(edit state, happening) }
+
+  is_at_risk = not can_be_had_again(state.editor.plan())
+  for (keys, warning) in [("q", "Quit?"), ("cq", "Quit?"), ("n", "wasn't saved")] {
+    var trial = copy state
+    expect type_into(edit trial, keys).contains(warning) == is_at_risk
+  }
+}
+
 // The words of the table's row for a design.
 fn row_for(screen: Str, name: Str) -> List<Text> {
   line = screen.lines().first_where(line => line.starts_with(name)) else return []
