@@ -50,10 +50,20 @@ pub fn App.switch_coloring(edit self) {
   @coloring = if @coloring is :soils { :heads } else { :soils }
 }
 
-pub fn App.has_unsaved_work(self) -> Bool {
-  plan = @editor.plan()
-  is_untouched = plan == Design.sample() or plan == Design.on(:sand)
-  not is_untouched and not @saved.value.any(entry => entry.plan() == plan)
+fn App.is_untouched(self) -> Bool {
+  @editor.plan() == Design.sample() or @editor.plan() == Design.on(:sand)
+}
+
+// This goes by the file as it was last seen. Before dropping the design, ask `would_lose_work`.
+pub fn App.looks_unsaved(self) -> Bool {
+  not @is_untouched() and not @saved.value.any(entry => entry.plan() == @editor.plan())
+}
+
+// Whether the board has the only copy of its design. It reads the file again to find out.
+pub fn App.would_lose_work(edit self, path: Path) -> Bool {
+  if @is_untouched() { return false }
+  is_readable = @reload(path)
+  not is_readable or @looks_unsaved()
 }
 
 pub fn App.ask_for_name(edit self) {
@@ -95,7 +105,7 @@ pub fn App.compared(self) -> List<Entry> {
 pub fn App.start_comparing(edit self, path: Path) {
   (@is_comparing, @selected) = (true, 0)
   @notice.clear()
-  @reload(path)
+  _ = @reload(path)
 }
 
 pub fn App.stop_comparing(edit self) {
@@ -103,24 +113,25 @@ pub fn App.stop_comparing(edit self) {
   @notice.clear()
 }
 
-// Another run may have saved or deleted a design.
-fn App.reload(edit self, path: Path) {
+// Another run may have saved or deleted a design. Returns false if the file can't be read.
+fn App.reload(edit self, path: Path) -> Bool {
   latest = shelf_file.load(path) catch e {
     @notice = match e {
       shelf.Damaged(damage) => "The file is damaged: {damage.reason}"
       io.Error(problem) => "Can't read the file: {problem}"
     }
 
-    return
+    return false
   }
 
   @saved = entries_of(latest)
+  true
 }
 
 // Puts a design on the drawing board. Undo brings back the one that was there.
-pub fn App.open(edit self, plan: Design) {
+pub fn App.open(edit self, path: Path, plan: Design) {
   @stop_comparing()
-  if plan != @editor.plan() and @has_unsaved_work() {
+  if plan != @editor.plan() and @would_lose_work(path) {
     @notice = "The last design wasn't saved. Press u to bring it back."
   }
 
@@ -135,7 +146,7 @@ pub fn App.delete(edit self, path: Path, entry: Entry) {
       io.Error(problem) => "Not deleted: {problem}"
     }
 
-    if e is shelf.Taken(_) { @reload(path) }
+    if e is shelf.Taken(_) { _ = @reload(path) }
     return
   }
 

@@ -13,7 +13,7 @@ const leading_columns: List<ui.TableColumn> = [
 
 const most_rows = 10
 
-pub fn show(edit state: App) {
+pub fn show(edit state: App, path: Path) {
   entries = state.compared()
   ui.label(
     "Leakage is in m³/day/m, uplift in kN/m and levels in m. * marks the best.",
@@ -34,7 +34,7 @@ pub fn show(edit state: App) {
 
   if ui.is_pressed(:char('j')) { state.selected = min(state.selected + 1, entries.size - 1) }
   if ui.is_pressed(:char('k')) { state.selected = max(state.selected - 1, 0) }
-  if ui.is_pressed(:enter) { state.open(chosen.plan()) }
+  if ui.is_pressed(:enter) { state.open(path, chosen.plan()) }
   if state.selected > 0 and ui.is_pressed(:char('d')) { state.question = :delete(chosen) }
   if ui.is_pressed(:escape) or ui.is_pressed(:char('c')) { state.stop_comparing() }
 }

@@ -21,11 +21,16 @@ pub fn show(edit state: App, path: Path) {
     expendable is none or last dialogs.confirm returned true
   }
 
-  if state.is_comparing { comparison.show(edit state) } else { drawing_board(edit state, path) }
+  if state.is_comparing {
+    comparison.show(edit state, path)
+  } else {
+    drawing_board(edit state, path)
+  }
+
   if ui.is_pressed(:char('v')) { state.switch_coloring() }
   if ui.is_pressed(:char('?')) { state.question = :help }
   if ui.is_pressed(:char('q')) {
-    if state.has_unsaved_work() { state.question = :quit } else { ui.quit() }
+    if state.would_lose_work(path) { state.question = :quit } else { ui.quit() }
   }
 
   dialogs.show(edit state, path)
@@ -60,7 +65,7 @@ fn drawing_board(edit state: App, path: Path) {
 
   if ui.is_pressed(:char('s')) { state.ask_for_name() }
   if ui.is_pressed(:char('c')) { state.start_comparing(path) }
-  if ui.is_pressed(:char('n')) { state.open(Design.on(:sand)) }
+  if ui.is_pressed(:char('n')) { state.open(path, Design.on(:sand)) }
   ui.on_event(event => {
     state.act(keys.action_for(event) else return false)
     true
@@ -78,7 +83,7 @@ fn title_line(state: App) {
 }
 
 fn title(state: App) -> Text {
-  if state.has_unsaved_work() { return "Seepage (not saved)" }
+  if state.looks_unsaved() { return "Seepage (not saved)" }
   plan = state.editor.plan()
   matches = state.saved.value.filter(entry => entry.plan() == plan)
   if matches.last() is some(entry) { "Seepage: {entry.name}" } else { "Seepage" }
