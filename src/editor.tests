@@ -19,6 +19,17 @@ test "the pen paints every cell that the cursor passes, until it's lifted" {
   expect editor.plan() == walled(sand, (47, 0), (47, 4))
 }
 
+test "the pen doesn't bring back a cell that was undone or removed, as it leaves" {
+  taken_back: Action = each(:undo, :remove)
+  editor = after([:toggle_pen, :move(:bottom), taken_back, :move(:top)])
+  expect editor.plan() == walled(sand, (47, 0), (47, 0))
+}
+
+test "a drain that's drawn on from a wall's end leaves the wall whole" {
+  editor = after([:toggle_pen, :leap(:bottom), :choose(:work(:drain)), :move(:right)])
+  expect editor.plan() == painted(walled(sand, (47, 0), (47, 3)), (48, 3), (48, 3), :work(:drain))
+}
+
 test "a box is painted once, unless it's canceled" {
   editor = after([:choose(:soil(:clay)), :toggle_box, :leap(:left), :move(:bottom), :paint])
   expect editor.plan() == painted(sand, (39, 0), (47, 1), :soil(:clay)) and editor.tool is :single
