@@ -30,6 +30,28 @@ test "a drain that's drawn on from a wall's end leaves the wall whole" {
   expect editor.plan() == painted(walled(sand, (47, 0), (47, 3)), (48, 3), (48, 3), :work(:drain))
 }
 
+test "after anything, a move paints just the cells that it enters, and only with the pen down" (
+  actions: [Action; 3],
+  side: Side,
+  brush: Brush,
+) {
+  var editor = after([:toggle_pen])
+  for action in actions {
+    editor.apply(action) catch _ {}
+  }
+
+  editor.apply(:choose(brush))
+
+  var expected = copy editor.plan()
+  start = editor.cursor
+  editor.apply(each(Action.move(side), Action.leap(side)))
+  for spot in grid.box(start, editor.cursor) {
+    if spot != start and editor.tool is :pen { expected.paint(spot, spot, brush) }
+  }
+
+  expect editor.plan() == expected
+}
+
 test "a box is painted once, unless it's canceled" {
   editor = after([:choose(:soil(:clay)), :toggle_box, :leap(:left), :move(:bottom), :paint])
   expect editor.plan() == painted(sand, (39, 0), (47, 1), :soil(:clay)) and editor.tool is :single
