@@ -27,6 +27,7 @@
 - Any of the base that rests on cut-off ground is left out of the uplift, and the screen says so.
 - An exit gradient is called safe up to 1/3, marginal above that, and boiling from 1. One that misses a limit only by rounding (10⁻¹²) is on it.
 - Painting soil leaves walls and drains in place, and removing them brings back the soil under them.
+- The pen paints the cell where it's put down and each cell that it enters, but not the one that it leaves.
 - q asks before it drops a design that the file doesn't hold at that moment, or if the file can't be read. Ctrl-C doesn't ask.
 - The title goes by the file as it was last seen, so it can lag behind another run's change.
 - Names lose the spaces at their ends, and upper and lower case differ.

@@ -106,11 +106,11 @@ fn Editor.redo(edit self) {
   @show(later.value)
 }
 
-// The cursor stops at the edge of the ground.
+// The cursor stops at the edge of the ground. The pen paints only the cells that it enters.
 fn Editor.move(edit self, side: Side, cells: Size) {
-  start = @cursor
+  first = @cursor.neighbor(side) else return
   for _ in 0..cells { @cursor = @cursor.neighbor(side) else break }
-  if @tool is :pen { @paint(start, @cursor, @brush) }
+  if @tool is :pen { @paint(first, @cursor, @brush) }
 }
 
 fn Editor.toggle_pen(edit self) {
