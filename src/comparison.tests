@@ -94,6 +94,22 @@ test "each row has its own design's figures, and the least in each column is mar
 test "it warns if either level differs" {
   other = Design { ..Design.on(:clay), reservoir: each(800, 850), tailwater: each(100, 150) }
   var state = app_with([Design.sample(), Design.on(:silt), other])
-  is_warned = lines_after(edit state, "c").any(line => line.contains("levels differ"))
-  expect is_warned == (other.reservoir != 800 or other.tailwater != 100)
+  expect is_warned(lines_after(edit state, "c"))
+    == (other.reservoir != 800 or other.tailwater != 100)
+}
+
+fn is_warned(lines: [Text]) -> Bool { lines.any(line => line.contains("levels differ")) }
+
+test "the warning stays after a delete" {
+  var state = app_with([Design.sample(), pocket(), Design { ..Design.on(:sand), reservoir: 300 }])
+  lines = lines_after(edit state, "cjdy")
+  expect is_warned(lines) and lines.has("Deleted row 1.")
+}
+
+test "levels that a file gives to the centimeter are told apart" {
+  var state = app_with([804, 796].map(cm => Design { ..Design.sample(), reservoir: cm }))
+  expect lines_after(edit state, "")[0].contains("reservoir 8.04 m")
+
+  lines = lines_after(edit state, "c")
+  expect is_warned(lines) and lines[2].contains(" 8.04/1.0 ") and lines[3].contains(" 7.96/1.0 ")
 }
