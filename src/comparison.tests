@@ -1,6 +1,6 @@
 import system { FakeDisk }
 import extra/tui { Frame }
-import ./design { Design }
+import ./design { Design, Level }
 import ./editor { Editor }
 import ./shelf_file
 import ./sketches { engineered, full_cutoff, pocket }
@@ -112,4 +112,28 @@ test "levels that a file gives to the centimeter are told apart" {
 
   lines = lines_after(edit state, "c")
   expect is_warned(lines) and lines[2].contains(" 8.04/1.0 ") and lines[3].contains(" 7.96/1.0 ")
+}
+
+type Nudge = Int where -6 <= it <= 6
+
+test "whatever else it says, the table gives each row's exact levels, and warns if they differ" (
+  levels: (Level, Level),
+  nudges: (Nudge, Nudge),
+) {
+  own = Design { ..Design.sample(), reservoir: levels.0, tailwater: levels.1 }
+  other = Design {
+    ..own,
+    reservoir: (levels.0 + nudges.0).clamp(0, 1000),
+    tailwater: (levels.1 + nudges.1).clamp(0, 1000),
+  }
+
+  var state = app_with([own, other, other])
+  for keys in ["c", "jdy", "k"] {
+    lines = lines_after(edit state, keys)
+    expect is_warned(lines) == (other != own)
+    for row, plan in [own, other] {
+      shown = lines[2 + row].words().list()[2].split('/').map(meters => meters.to_float())
+      expect shown == [plan.reservoir, plan.tailwater].map(cm => some(F64(cm) / 100.0))
+    }
+  }
 }
