@@ -33,5 +33,6 @@
 - Names lose the spaces at their ends, and upper and lower case differ.
 - A damaged file of designs is never written to. The program says what's wrong, and won't start on it.
 - Designs within the tolerance of each other share the mark for best. An uplift that leaves out some of the base gets no mark.
+- The comparison warns whenever its designs' water levels differ, even by the centimeter that a file can give.
 - Opening a design, or starting a new one, is a change that can be undone. So it doesn't ask first, and q asks only about the design that's on the board.
 - A terminal with only 16 colors is drawn with none, since the soils are then told apart by their patterns.

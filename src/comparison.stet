@@ -5,6 +5,7 @@ import ./app { App, Entry }
 import ./hints
 import ./picture
 import ./ranking { Measure }
+import ./wording
 
 const leading_columns: List<ui.TableColumn> = [
   ui.TableColumn { title: "Design" },
@@ -22,7 +23,7 @@ pub fn show(edit state: App, path: Path) {
   state.selected = table_of(entries, state.selected)
   chosen = entries[state.selected]
   ui.canvas((edit frame) => picture.draw_study(edit frame, chosen.study.value, state.coloring))
-  ui.label(remark(state, entries), style: Style { color: :yellow })
+  for remark in remarks(state.notice, entries) { ui.label(remark, style: Style { color: :yellow }) }
   hints.line([
     ("↑↓", "select"),
     ("Enter", "open"),
@@ -64,15 +65,19 @@ fn table_of(entries: [Entry], selected: Size) -> Size {
 }
 
 fn levels(entry: Entry) -> Text {
-  "{entry.plan().level_of(:reservoir).to_fixed(1)}/{entry.plan().level_of(:tailwater).to_fixed(1)}"
+  "{wording.level(entry.plan().reservoir)}/{wording.level(entry.plan().tailwater)}"
 }
 
-fn remark(state: App, entries: [Entry]) -> Str {
-  if not state.notice.is_empty() { return state.notice }
-  if entries.size == 1 {
-    return "No design is saved yet. Go back, and press s to save one."
+// The lines under the picture. There's always at least one, and a notice never hides the warning.
+fn remarks(notice: Str, entries: [Entry]) -> List<Str> {
+  if entries.any(entry => levels(entry) != levels(entries[0])) {
+    warning = "The water levels differ, so these figures aren't like for like."
+    return if notice.is_empty() { [warning] } else { [warning, notice] }
   }
 
-  if entries.all(entry => levels(entry) == levels(entries[0])) { return "" }
-  "The water levels differ, so these figures aren't like for like."
+  if notice.is_empty() and entries.size == 1 {
+    return ["No design is saved yet. Go back, and press s to save one."]
+  }
+
+  [notice]
 }

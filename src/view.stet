@@ -13,6 +13,7 @@ import ./picture
 import ./readout
 import ./shelf_file
 import ./tiles
+import ./wording
 
 // This runs again after every key, so it changes the state only inside a handler.
 pub fn show(edit state: App, path: Path) {
@@ -77,8 +78,8 @@ fn title_line(state: App) {
   ui.row(gap: 2, () => {
     ui.label(title(state), style: Style { bold: true }, width: :fill)
     if state.coloring is :heads { head_legend() }
-    ui.label("reservoir {plan.level_of(:reservoir).to_fixed(1)} m")
-    ui.label("tailwater {plan.level_of(:tailwater).to_fixed(1)} m")
+    ui.label("reservoir {wording.level(plan.reservoir)} m")
+    ui.label("tailwater {wording.level(plan.tailwater)} m")
   })
 }
 

@@ -1,5 +1,6 @@
 // Puts results into words and numbers for the screen.
 import extra/tui { Color }
+import ./design { Level }
 import ./results { Balance, Gradient, Uplift }
 
 // Leakage runs from thousands down to millionths, so it's given to three digits, wherever they are.
@@ -9,6 +10,11 @@ pub fn amount(value: F64) -> Text {
   magnitude = value.abs().log10().floor().to_int() else panic("a finite number has a magnitude")
   if magnitude >= -4 { return value.to_fixed(max(2 - magnitude, 0)) }
   "{(value / 10.0.powi(magnitude)).to_fixed(2)}e{magnitude}"
+}
+
+// In meters, with a second decimal place only if it takes that to be exact.
+pub fn level(cm: Level) -> Text {
+  (F64(cm) / 100.0).to_fixed(if cm % 10 == 0 { 1 } else { 2 })
 }
 
 // A plus marks a force that leaves out some of the base.
