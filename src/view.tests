@@ -48,6 +48,11 @@ test "the exit gradient is called safe, marginal or boiling" {
   expect screen_after("4r").contains("soil boils!")
 }
 
+test "a gradient just inside marginal isn't printed as one that boils or is safe" {
+  expect screen_after("nl>hhhhhh<-").contains("Exit gradient 0.999 marginal")     // 0.99994
+  expect screen_after("nHHHll<pJjjp--").contains("Exit gradient 0.334 marginal")  // 0.33345
+}
+
 test "a wall down to the bedrock stops the water" {
   screen = screen_after("pJJJJ")
   expect screen.contains("Leakage 0 m³") and screen.contains("FINAL: inflow 0, outflow 0")
