@@ -17,6 +17,16 @@ test risk_at {
 expect risk(none) is :safe
 expect Risk.all.map(level => Text(level.note)) == ["safe", "marginal", "soil boils!"]
 
+type Millionths = Int where -2000 <= it <= 2000
+
+test "the printed gradient is good to its last digit, and earns the same verdict" (
+  offset: Millionths,
+) {
+  slope = each(1.0 / 3.0, 0.5, 1.0) + F64(offset) / 1e6
+  printed = gradient(Gradient { slope, spot: Spot.at(48, 0) }).to_float() else panic("no number")
+  expect risk_at(printed) == risk_at(slope) and (printed - slope).abs() < 0.001
+}
+
 fn risk_of(plan: Design) -> Risk { risk(results.measure(field.settle(plan)).final?.exit) }
 
 test "a design that is exactly on a limit is judged by the limit, and not by rounding" {
