@@ -25,7 +25,7 @@
 - A drain is gravel with a pipe in it. One in the reservoir's bed is a hole in that bed, and leaks like one.
 - Uplift is the whole pressure on the base, including the tailwater's. A wall or slab that hangs from the base passes on the head at its foot, and a wall that stands on the bedrock passes on nothing.
 - Any of the base that rests on cut-off ground is left out of the uplift, and the screen says so.
-- An exit gradient is called safe up to 1/3, marginal above that, and boiling from 1. One that misses a limit only by rounding (10⁻¹²) is on it.
+- An exit gradient is called safe up to 1/3, marginal above that, and boiling from 1. One that misses a limit only by rounding (10⁻¹²) is on it. A marginal one is printed as 0.334 to 0.999, so that the number and the word agree.
 - Painting soil leaves walls and drains in place, and removing them brings back the soil under them.
 - The pen paints the cell where it's put down and each cell that it enters, but not the one that it leaves.
 - q asks before it drops a design that the file doesn't hold at that moment, or if the file can't be read. Ctrl-C doesn't ask.

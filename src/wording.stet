@@ -23,8 +23,10 @@ pub fn uplift(push: Uplift) -> Text {
   "{force.to_fixed(0)}{if push.unread > 0 { "+" } else { "" }}"
 }
 
+// A marginal gradient is never rounded to a number that would be safe or boiling.
 pub fn gradient(steepest: Gradient?) -> Text {
-  if steepest is some(found) { found.slope.to_fixed(3) } else { "none" }
+  slope = steepest?.slope else return "none"
+  (if risk(steepest) is :marginal { slope.clamp(0.334, 0.999) } else { slope }).to_fixed(3)
 }
 
 // Most soils are lifted at a gradient of about 1, and designers keep below a third of that.
