@@ -1,4 +1,5 @@
 // A Session runs the view with no terminal.
+import io
 import system { FakeDisk }
 import ./shelf_file
 import ./sketches { engineered }
@@ -193,6 +194,17 @@ test "a save that fails says so, and the design still counts as unsaved" {
   Fs.free_bytes = 0
   screen = screen_after("+s\r")
   expect screen.contains("Not saved: ") and screen.contains("Seepage (not saved)")
+}
+
+test "with a long path, the screen still says why the file can't be used" {
+  folder: Path = "courses/embankment-dams/spring-2027/week-3/group-b/second-attempt"
+  file: Path = "{folder}/dams.json"
+  io.make_folders(file)
+
+  var state = App.new(shelf_file.load(path)), session = ui.Session.new((80, 24))
+  session.send_keys("+s\r", uses_alt: false)
+  frame = session.render((edit provider) => with ui.View = edit provider { show(edit state, file) })
+  expect frame.text().contains("Not saved: ") and frame.text().contains("it's a folder")
 }
 
 test "a suggested name is never one that's taken" {
