@@ -196,6 +196,19 @@ test "a save that fails says so, and the design still counts as unsaved" {
   expect screen.contains("Not saved: ") and screen.contains("Seepage (not saved)")
 }
 
+test "however long the path, each failure to use the file says why" (length: u8) {
+  _ = screen_after("sa\r")
+  name = "x".repeat(1 + length % 200)
+  file: Path = "courses/{name}/dams.json"
+  io.make_folders(file)
+
+  (keys, message) = each(("+s\r", "Not saved"), ("c", "Can't read"), ("cjdy", "Not deleted"))
+  var state = App.new(shelf_file.load(path)), session = ui.Session.new((80, 24))
+  session.send_keys(keys, uses_alt: false)
+  frame = session.render((edit provider) => with ui.View = edit provider { show(edit state, file) })
+  expect frame.text().lines().any(line => line.starts_with(message) and line.contains("a folder"))
+}
+
 test "with a long path, the screen still says why the file can't be used" {
   folder: Path = "courses/embankment-dams/spring-2027/week-3/group-b/second-attempt"
   file: Path = "{folder}/dams.json"
