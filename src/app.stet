@@ -7,6 +7,7 @@ import ./shelf { Shelf }
 import ./shelf_file
 import ./study { Study }
 import ./tiles { Coloring }
+import ./wording
 
 // A saved design, with its results.
 pub data Entry { name: Text, study: Frozen<Study> }
@@ -87,7 +88,7 @@ pub fn App.save(edit self, path: Path, expendable: Design?) {
     match e {
       shelf.Taken(taken) => @question = :replace(taken.by)
       shelf.Damaged(damage) => @notice = "Not saved, as the file is damaged: {damage.reason}"
-      io.Error(problem) => @notice = "Not saved: {problem}"
+      io.Error(problem) => @notice = "Not saved: {wording.file_error(problem)}"
     }
 
     return
@@ -118,7 +119,7 @@ fn App.reload(edit self, path: Path) -> Bool {
   latest = shelf_file.load(path) catch e {
     @notice = match e {
       shelf.Damaged(damage) => "The file is damaged: {damage.reason}"
-      io.Error(problem) => "Can't read the file: {problem}"
+      io.Error(problem) => "Can't read the file: {wording.file_error(problem)}"
     }
 
     return false
@@ -143,7 +144,7 @@ pub fn App.delete(edit self, path: Path, entry: Entry) {
     @notice = match e {
       shelf.Taken(_) => "Not deleted, as another run has just changed it."
       shelf.Damaged(damage) => "Not deleted, as the file is damaged: {damage.reason}"
-      io.Error(problem) => "Not deleted: {problem}"
+      io.Error(problem) => "Not deleted: {wording.file_error(problem)}"
     }
 
     if e is shelf.Taken(_) { _ = @reload(path) }

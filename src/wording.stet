@@ -1,4 +1,5 @@
-// Puts results into words and numbers for the screen.
+// Puts results and failures into words and numbers for the screen.
+import io
 import extra/tui { Color }
 import ./design { Level }
 import ./results { Balance, Gradient, Uplift }
@@ -55,6 +56,9 @@ pub fn risk(exit: Gradient?) -> Risk {
 pub fn flows(balance: Balance) -> Text {
   "inflow {amount(balance.inflow)}, outflow {amount(balance.outflow)}"
 }
+
+// The reason comes first, since a long path runs off the screen.
+pub fn file_error(problem: io.Error) -> Text { "{problem.reason} ({problem.path})" }
 
 pub fn tolerance() -> Text { "{(results.tolerance * 100.0).to_fixed(2)}%" }
 
