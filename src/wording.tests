@@ -1,7 +1,7 @@
 import ./design { Design, Soil }
 import ./field
 import ./grid { Spot }
-import ./sketches { channel }
+import ./sketches { channel, walled }
 
 fn risk_at(slope: F64) -> Risk { risk(Gradient { slope, spot: Spot.at(48, 0) }) }
 
@@ -40,4 +40,9 @@ test "a design that is exactly on a limit is judged by the limit, and not by rou
       expect risk_of(Design { ..plan, reservoir: critical_cm / 3 }) is :safe
     }
   }
+}
+
+test "a leakage just under a power of ten is rounded up to it" {
+  plan = walled(Design { ..Design.on(:clay), reservoir: 150 }, (31, 0), (31, 9))
+  expect amount(results.measure(field.settle(plan)).balance.outflow) == "0.000100"
 }
