@@ -8,7 +8,10 @@ import ./results { Balance, Gradient, Uplift }
 pub fn amount(value: F64) -> Text {
   if value == 0.0 { return "0" }
   if not value.is_finite() { return "{value}" }
-  magnitude = value.abs().log10().floor().to_int() else panic("a finite number has a magnitude")
+
+  // From 9.995, and a hair under it in binary, the digits round up to the next power of ten.
+  magnitude = (value.abs() / 0.999_499_999).log10().floor().to_int()
+    else panic("a finite number has a magnitude")
   if magnitude >= -4 { return value.to_fixed(max(2 - magnitude, 0)) }
   "{(value / 10.0.powi(magnitude)).to_fixed(2)}e{magnitude}"
 }
