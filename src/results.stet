@@ -33,10 +33,9 @@ pub data Figures {
 
 // Nothing can show a figure that isn't final, since there are then no figures to show.
 pub type Results { pub readonly balance: Balance, pub readonly final: Figures? }
-  claim (@final is not none) == @balance.agrees()
-  claim if @final is not none {
-    (@balance.inflow - @balance.outflow).abs() <= 0.0001 * min(@balance.inflow, @balance.outflow)
-  }
+  claim (@final is not none)
+    == ((@balance.inflow - @balance.outflow).abs()
+      <= 0.0001 * min(@balance.inflow, @balance.outflow))
 
 pub fn Results.new(balance: Balance, figures: Figures) -> Results {
   Results { balance, final: if balance.agrees() { figures } else { none } }
