@@ -74,14 +74,17 @@ test "each line starts in the middle of its eighth of the leakage" (seed: u64) {
   }
 }
 
-// A drain under a line would take some of that water away, so these designs have none.
-test "the same water runs under a line all along its way" (seed: u64) {
-  var plan = each(Design.sample(), engineered(seed))
+fn undrained(take plan: Design) -> Design {
   for spot in grid.all_spots {
     if plan.is_drain(spot) { plan.paint(spot, spot, :work(:nothing)) }
   }
 
-  settled = field.settle(plan)
+  plan
+}
+
+// A drain under a line would take some of that water away, so these designs have none.
+test "the same water runs under a line all along its way" (seed: u64) {
+  settled = field.settle(undrained(each(Design.sample(), engineered(seed))))
   for at, line in trace_all(settled) {
     expected = flow_under(settled, at)
     for step in line.steps {
@@ -92,4 +95,20 @@ test "the same water runs under a line all along its way" (seed: u64) {
       expect is_near(under, expected, flow_floor)
     }
   }
+}
+
+// The lines that end in one drain start side by side, so their count can miss its share by just
+// one.
+test "a drain takes a line for each eighth of the leakage that it takes" (seed: u64, at: Spot) {
+  plan =
+    painted(undrained(engineered(seed)), (at.column, at.row), (at.column, at.row), :work(:drain))
+  settled = field.settle(plan)
+  lines = trace_all(settled)
+  if lines.is_empty() { return }
+
+  var surfacing = 0.0
+  for column in plan.dam.toe + 1..grid.columns { surfacing -= darcy.bed_inflow(settled, column) }
+  leakage = darcy.leakage(settled)
+  taken = F64(lines.count(line => line.end().spot == at))
+  expect (taken * leakage - 8.0 * (leakage - surfacing.abs())).abs() <= leakage + 8.0 * flow_floor
 }
