@@ -30,7 +30,7 @@ To try it, press `s` and Enter to save the first design. Type `pJJp` to drive a 
 ## The model
 The ground is 76 m long and 24 m deep, in cells 1 m wide and 2 m deep, under a sealed dam 10 m high. It's saturated, and the flow is steady and follows Darcy's law. Gravel, sand, silt and clay have permeabilities of 10⁻³, 10⁻⁴, 10⁻⁶ and 10⁻⁸ m/s. Figures are for one meter of the dam's length.
 
-The grid is coarse, so this is for learning and not for real dams. Against the exact answers, a flat dam's leakage is 5% low, and a sheet pile's leakage and exit gradient are 9% low. The exit gradient is that of the top cell, so "safe" says nothing about the heave of a buried layer.
+The grid is coarse, so this is for learning and not for real dams. Against the exact answers, a flat dam's leakage is 5% low, and a 12 m sheet pile's leakage and exit gradient are 9% low. A shorter pile's exit gradient is lower still: by 21% at 4 m, and by 34% at 2 m. At a toe with no wall the exact gradient has no limit, and the figure is a mean over one cell. So "safe" errs on the hopeful side. The exit gradient is that of the top cell, so "safe" says nothing about the heave of a buried layer.
 
 ## What's proved
 - No water flows into or out of a wall's cell. Ground that walls seal from one water, even with one cell on a slant, reads the other water's level or nothing, and no water moves in it. That the heads around a wall with a gap are right is only tested.

@@ -42,6 +42,18 @@ test "a sheet pile halfway down has the textbook's leakage and exit gradient" {
   expect figures(plan).exit?.spot == Spot.at(39, 0)
 }
 
+test "a short sheet pile's exit gradient is as far below the textbook's as README.md says" {
+  (rows, shortfall) = each((1, 0.34), (2, 0.21))
+  plan = Design { ..Design.on(:sand), dam: Dam { heel: 38, toe: 38 } }
+  m = (pi * 2.0 * F64(rows) / (2.0 * 24.0)).sin()
+  exact = pi * 7.0 / (4.0 * 24.0 * m * elliptic(m))
+  expect is_within(
+    0.01,
+    exit_slope(walled(plan, (38, 0), (38, rows - 1))),
+    exact * (1.0 - shortfall),
+  )
+}
+
 test "a wall at the heel eases the uplift, and one at the toe eases the exit" {
   plain = Design.on(:sand)
   (at_heel, at_toe) = (walled(plain, (28, 0), (28, 4)), walled(plain, (47, 0), (47, 4)))
