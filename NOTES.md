@@ -11,6 +11,14 @@
 - **Is the dam itself painted?** No. Its heel and toe can be moved, but it's sealed and stands on
   level ground, since the spec is about the water under it. So there's no seepage through an earth
   dam, and no water level below the ground.
+- **Should "safe" allow for the coarse grid, and for heave?** It doesn't. The exit gradient reads up
+  to 34% low beside a 2 m wall, and only the top cell is judged: clay under a skin of sand (`j4r`)
+  reads 0.001, safe. The alternative is a finer grid at the toe, and a check of buried layers.
+- **Should q ask about unsaved work that only undo can reach?** It doesn't, so `n` and then `q` drops
+  it after a one-line notice. Nor does Ctrl-C ask. The alternative is to ask at `n` and at opening.
+- **Should the comparison show a long name whole?** At 80 columns it shows 16 characters of one, so
+  two names that start alike look the same. The alternative is a line for the selected row's name,
+  which would cost the picture a row.
 
 ## Rules that must always hold
 1. No water crosses a sealed wall, even one that is a single cell thick or runs on a slant.

@@ -46,7 +46,7 @@ The proofs are about calls that return. That the solver never panics and that ev
 
 ## What's only tested
 - The heads, leakage, uplift and both gradients are right. They're tested against a plain statement of Darcy's law, on random designs with mixed soils, slabs, drains and the water running either way, and against textbook answers.
-- Every design balances, and wherever water moves it has eight unbroken lines. Each starts in the middle of its eighth of the leakage, and in designs with no drains it's tested to keep that share all the way.
+- Every design balances, and wherever water moves it has eight unbroken lines. Each starts in the middle of its eighth of the leakage, and in designs with no drains it's tested to keep that share all the way. A single drain takes its share of the lines, to within one.
 - Random designs are read back off the screen, from a terminal that scrolls to one where a cell takes four characters each way. The ground, lines, arrows and bars are where they should be, as are the waters and the scale.
-- The comparison gives each row its own figures, marks the least, and pictures the row that's selected. The keys and undo do what they say.
-- Saved designs survive crashes, power cuts and other runs that save to the same file. A file from an earlier version still means the same designs.
+- The comparison gives each row its own figures, marks the least, and pictures the row that's selected. It warns whenever the levels differ. The keys and undo do what they say.
+- Saved designs survive crashes, power cuts and other runs that save to the same file. `q` asks before it drops a design that the file no longer holds. A file from an earlier version still means the same designs.
