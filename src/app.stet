@@ -63,6 +63,7 @@ pub fn App.looks_unsaved(self) -> Bool {
 // Whether the board has the only copy of its design. It reads the file again to find out.
 pub fn App.would_lose_work(edit self, path: Path) -> Bool {
   if @is_untouched() { return false }
+  @notice.clear()
   is_readable = @reload(path)
   not is_readable or @looks_unsaved()
 }

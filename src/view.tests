@@ -276,7 +276,8 @@ test "q asks if the saved copy has gone since this run saved it" {
   var state = App {}
   _ = type_into(edit state, "pJJpsa\r")
   _ = screen_after(each("+sa\ry", "cjdy"))
-  expect type_into(edit state, "q").contains("This design isn't saved.")
+  screen = type_into(edit state, "q")
+  expect screen.contains("This design isn't saved.") and not screen.contains("Saved as a.")
 }
 
 test "q asks if the file has been damaged since this run saved to it" {
