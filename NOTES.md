@@ -1,24 +1,9 @@
 # Notes
 
 ## Open questions about the spec
-- **What is "the stated tolerance"?** The spec gives none. It is 0.01%, and the screen states it.
-- **Where does a drain lead?** Here every drain is piped to the tailwater, the water downstream of
-  the dam. So what it takes counts as leakage, and ground that is walled in with a drain isn't cut
-  off: it reads the tailwater's level.
-- **Does water "come out" in a drain?** A drain is taken to have a filter that holds the soil back.
-  So the exit gradient is the steepest at the ground's surface, and the steepest into a drain is
-  shown and compared beside it.
-- **Is the dam itself painted?** No. Its heel and toe can be moved, but it's sealed and stands on
-  level ground, since the spec is about the water under it. So there's no seepage through an earth
-  dam, and no water level below the ground.
-- **Should "safe" allow for the coarse grid, and for heave?** It doesn't. The exit gradient reads up
-  to 34% low beside a 2 m wall, and only the top cell is judged: clay under a skin of sand (`j4r`)
-  reads 0.001, safe. The alternative is a finer grid at the toe, and a check of buried layers.
-- **Should q ask about unsaved work that only undo can reach?** It doesn't, so `n` and then `q` drops
-  it after a one-line notice. Nor does Ctrl-C ask. The alternative is to ask at `n` and at opening.
-- **Should the comparison show a long name whole?** At 80 columns it shows 16 characters of one, so
-  two names that start alike look the same. The alternative is a line for the selected row's name,
-  which would cost the picture a row.
+- **Where do the half meters of the highest safe level count from?** From the ground, so it's always
+  a level such as 5.0 or 5.5. It matters only if a file gives the tailwater a level such as 1.04 m:
+  the lowest that's tried is then 1.5 m. The alternative is 1.04, 1.54 and so on.
 
 ## Rules that must always hold
 1. No water crosses a sealed wall, even one that is a single cell thick or runs on a slant.
@@ -26,21 +11,42 @@
 3. Ground cut off from all water is left without a reading, and all other ground has one.
 4. The lines and figures that I see belong to the design that I see, and are what Darcy's law gives.
 5. A design that I saved is never lost or changed unless I say so.
+6. A design is called safe only when its results are final and all three checks are safe.
+7. With the reservoir at the highest safe level the verdict is safe, and at every half meter above it isn't.
 
 ## Other rules
+- The stated tolerance is 0.01%, and the screen states it.
+- The dam isn't painted. It's sealed and stands on level ground, and no water level is below the ground.
+- Every drain is piped to the tailwater. What it takes counts as leakage, and ground that is walled in with a drain reads the tailwater's level.
+- A drain has a filter, so the exit gradient is the steepest at the ground's surface. The steepest into a drain is shown and compared, but not judged.
 - The ends of the section and the bedrock under it are sealed.
 - The tailwater may be set above the reservoir. The water then runs the other way, and drains feed it.
 - A drain is gravel with a pipe in it. One in the reservoir's bed is a hole in that bed, and leaks like one.
 - Uplift is the whole pressure on the base, including the tailwater's. A wall or slab that hangs from the base passes on the head at its foot, and a wall that stands on the bedrock passes on nothing.
 - Any of the base that rests on cut-off ground is left out of the uplift, and the screen says so.
 - An exit gradient is called safe up to 1/3, marginal above that, and boiling from 1. One that misses a limit only by rounding (10⁻¹²) is on it. A marginal one is printed as 0.334 to 0.999, so that the number and the word agree.
+- Heave is checked at the top of each cell that has a reading, below the first row and outside the dam. The head there is the mean of that cell's and the one above's, weighted by permeability, or under a wall the cell's own. The push is that head less the level of the water over the column. Each meter of soil or drain above holds down 1 m of head, even if it's cut off, and each meter of wall 1.4 m. The factor is the least of held down ÷ push, where the push is upward.
+- Of the places within 0.01% of the least heave factor, the leftmost is named, and then the shallowest. The push and what's held down are that place's.
+- The sliding factor is 0.4 × (weight − uplift) ÷ thrust. The dam weighs 150 kN for each meter of base, the thrust is ½ × 9.81 × the difference between the squares of the levels, and walls give no help.
+- If the uplift leaves out any of the base, sliding has no reading, even with no thrust.
+- A factor is safe from 1.5, marginal from 1, and fails below that. It's cut down to two decimals. Over 100, or with no push or thrust, it reads ">100" and has no place.
+- A factor that misses a hundredth only by rounding (one part in 10¹²) is on it.
+- The verdict is the first of fails, unknown, marginal and safe that any check earns. Boiling is failing, and sliding with no reading is unknown. Unless it's safe, it names every check that earned it.
+- The highest safe level is the highest whole half meter, from the tailwater's level to 10 m, at which the reservoir would get a safe verdict. It may be "none".
+- Results that aren't final get no verdict, factors or safe level.
+- The board always shows the verdict, whole even at 60 columns, and plainer to see than the exit gradient's word. The hints beside it are left out as far as it needs their room.
+- When heave isn't safe, its column is marked just above the ground.
+- The depth scale has four columns to itself, however narrow the terminal.
+- On the board, f opens and closes a page of working, which takes the keys while it's open.
 - Painting soil leaves walls and drains in place, and removing them brings back the soil under them.
 - The pen paints the cell where it's put down and each cell that it enters, but not the one that it leaves.
 - q asks before it drops a design that the file doesn't hold at that moment, or if the file can't be read. Ctrl-C doesn't ask.
 - The title goes by the file as it was last seen, so it can lag behind another run's change.
 - Names lose the spaces at their ends, and upper and lower case differ.
 - A damaged file of designs is never written to. The program says what's wrong, and won't start on it.
-- Designs within the tolerance of each other share the mark for best. An uplift that leaves out some of the base gets no mark.
+- Every row of the comparison shows its verdict. It opens on the four figures, where the least is best, and f swaps them for heave, sliding and the highest safe level, where the greatest is.
+- Designs within the tolerance of each other share the mark for best, and so does every ">100". An uplift that leaves out some of the base gets no mark, nor does a factor with no reading or a safe level of "none".
+- At 80 columns the comparison shows 16 characters of a long name.
 - The comparison warns whenever its designs' water levels differ, even by the centimeter that a file can give.
 - Opening a design, or starting a new one, is a change that can be undone. So it doesn't ask first, and q asks only about the design that's on the board.
 - A terminal with only 16 colors is drawn with none, since the soils are then told apart by their patterns.
