@@ -110,3 +110,34 @@ pub fn drain_gradient(settled: Field, spot: Spot) -> F64 {
 
   steepest
 }
+
+// What's held down at the top of a cell and the push there, in meters of head. It's none where
+// heave isn't checked, or the push isn't upward.
+pub fn heave_at(settled: Field, spot: Spot) -> (F64, F64)? {
+  if spot.row == 0 { return none }
+  (plan, column, row) = (settled.plan, spot.column, spot.row)
+  var head = try settled.head(spot)
+  if permeability(plan, column, row - 1) is some(upper) {
+    lower = permeability(plan, column, row) else panic("a wall has a reading")
+    over = settled.head(Spot.at(column, row - 1)) else panic("wet ground is under dry")
+    head = (lower * head + upper * over) / (lower + upper)
+  }
+
+  var walls = 0
+  for above in 0..row {
+    if permeability(plan, column, above) is none { walls += 1 }
+  }
+
+  push = head - (try level_over(plan, column))
+  if push > 0.0 { (F64(2 * (row - walls)) + 1.4 * F64(2 * walls), push) } else { none }
+}
+
+// It's infinite where nothing pushes up.
+pub fn heave_factor_at(settled: Field, spot: Spot) -> F64 {
+  (held, push) = heave_at(settled, spot) else return F64.infinity()
+  held / push
+}
+
+pub fn heave_factor(settled: Field) -> F64 {
+  grid.all_spots.map(spot => heave_factor_at(settled, spot)).min() else panic("the grid is empty")
+}
