@@ -141,3 +141,13 @@ pub fn heave_factor_at(settled: Field, spot: Spot) -> F64 {
 pub fn heave_factor(settled: Field) -> F64 {
   grid.all_spots.map(spot => heave_factor_at(settled, spot)).min() else panic("the grid is empty")
 }
+
+// It's none if the uplift leaves out any of the base, and infinite if there's no thrust.
+pub fn sliding_factor(settled: Field) -> F64? {
+  (some(force), 0) = uplift(settled) else return none
+  plan = settled.plan
+  (upstream, downstream) = (F64(plan.reservoir) / 100.0, F64(plan.tailwater) / 100.0)
+  (high, low) = (max(upstream, downstream), min(upstream, downstream))
+  weight = 150.0 * F64(plan.dam.toe + 1 - plan.dam.heel)
+  0.4 * (weight - force) / (0.5 * 9.81 * (high * high - low * low))
+}
