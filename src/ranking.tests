@@ -1,7 +1,8 @@
 import ./results { Balance, Figures, Uplift }
+import ./sketches { sound_figures }
 
 fn made(leakage: F64, force: F64, unread: Size = 0, inflow: F64 = 1.0) -> Results {
-  figures = Figures { leakage, uplift: Uplift { force, unread }, exit: none, drain: none }
+  figures = Figures { ..sound_figures, leakage, uplift: Uplift { force, unread } }
   Results.new(Balance { inflow, outflow: 1.0 }, figures)
 }
 

@@ -37,7 +37,7 @@ fn figure_runs(figures: Figures) -> List<Run> {
     Run { text: if figures.uplift.force is none { "" } else { " kN/m" } },
     Run { text: "  Exit gradient " },
     strong(wording.gradient(figures.exit)),
-    Run { text: " {risk.note}", style: Style { color: risk.color } },
+    Run { text: " {risk.note}", style: Style { color: wording.color(risk.grade) } },
   ]
 }
 

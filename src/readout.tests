@@ -1,5 +1,6 @@
 import ./grid { Spot }
 import ./results { Balance, Gradient, Uplift }
+import ./sketches { sound_figures }
 
 // The lines for these results, on a screen of 80 columns.
 fn lines_for(found: Results) -> Text {
@@ -8,6 +9,7 @@ fn lines_for(found: Results) -> Text {
 }
 
 const figures = Figures {
+  ..sound_figures,
   leakage: 12.5,
   uplift: Uplift { force: 700.0, unread: 0 },
   exit: Gradient { slope: 1.25, spot: Spot.at(48, 0) },
@@ -30,7 +32,7 @@ test "the longest results fit in 80 columns" {
   leakage = each(0.000314, 0.0000314, 3.14e-12, 31416.0)
   steep = Gradient { slope: 20.0, spot: Spot.at(48, 0) }
   uplift = each(Uplift { force: none, unread: 9 }, Uplift { force: 7000.0, unread: 1 })
-  longest = Figures { leakage, uplift, exit: steep, drain: steep }
+  longest = Figures { ..figures, leakage, uplift, exit: steep, drain: steep }
   expect not lines_for(Results.new(Balance { inflow: leakage, outflow: leakage }, longest))
     .contains("…")
 }

@@ -3,6 +3,8 @@
 import ./design { Design, water_weight }
 import ./field { Field }
 import ./grid { Column, Side, Spot }
+import ./heave { Heave }
+import ./sliding { Sliding }
 
 // How far inflow and outflow may differ, as a part of the smaller.
 pub const tolerance = 1e-4
@@ -29,6 +31,8 @@ pub data Figures {
   // The steepest where water comes out at the surface, and into a drain. None if none comes out.
   exit: Gradient?,
   drain: Gradient?,
+  heave: Heave,
+  sliding: Sliding,
 }
 
 // Nothing can show a figure that isn't final, since there are then no figures to show.
@@ -46,13 +50,16 @@ pub fn measure(settled: Field) -> Results {
   claim if result.final?.exit is some(exit) { settled.head(exit.spot) is not none }
 
   balance = balance_of(settled)
+  uplift = uplift_of(settled)
   Results.new(balance, Figures {
     leakage: balance.outflow,
-    uplift: uplift_of(settled),
+    uplift,
     exit: steepest(settled, (spot, side) => field.beyond(settled.plan, spot, side) is :water(_)),
     drain: steepest(settled, (spot, side) => {
       spot.neighbor(side) is some(next) and settled.plan.is_drain(next)
     }),
+    heave: heave.check(settled),
+    sliding: sliding.check(settled.plan, uplift),
   })
 }
 

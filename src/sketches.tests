@@ -2,6 +2,19 @@
 import random
 import ./design { Brush, Dam, Design, Soil, Work }
 import ./grid { Column, Row, Spot }
+import ./heave { Heave }
+import ./results { Figures, Uplift }
+import ./sliding { Sliding }
+
+// Figures that pass every check, for a test to change.
+pub const sound_figures = Figures {
+  leakage: 0.0,
+  uplift: Uplift { force: 700.0, unread: 0 },
+  exit: none,
+  drain: none,
+  heave: Heave { factor: :ample, place: none },
+  sliding: Sliding { weight: 3000.0, thrust: 0.0, factor: :ample },
+}
 
 // Paints the rectangle between two (column, row) corners.
 pub fn painted(take plan: Design, from: (Column, Row), to: (Column, Row), brush: Brush) -> Design {

@@ -42,7 +42,9 @@ pub fn uplift(head: F64?) -> Tile {
   Tile { ..concrete, glyph: eighths[filled], ink: :rgb(214, 96, 40) }
 }
 
-pub fn steepest_exit(risk: Risk) -> Tile { Tile { glyph: '▲', ink: :black, paper: risk.color } }
+pub fn steepest_exit(risk: Risk) -> Tile {
+  Tile { glyph: '▲', ink: :black, paper: wording.color(risk.grade) }
+}
 
 // The soils' colors stay apart when they're rounded to a terminal's 256.
 pub fn material(cell: Cell) -> Tile {

@@ -2,6 +2,7 @@
 import io
 import extra/tui { Color }
 import ./design { Level }
+import ./factor { Grade }
 import ./results { Balance, Gradient, Uplift }
 
 // Leakage runs from thousands down to millionths, so it's given to three digits, wherever they are.
@@ -33,11 +34,25 @@ pub fn gradient(steepest: Gradient?) -> Text {
   (if risk(steepest) is :marginal { slope.clamp(0.334, 0.999) } else { slope }).to_fixed(3)
 }
 
+pub table word(grade: Grade) -> Str {
+  :failing  => "fails"
+  :unknown  => "unknown"
+  :marginal => "marginal"
+  :safe     => "safe"
+}
+
+pub table color(grade: Grade) -> Color {
+  :failing  => :red
+  :unknown  => :magenta
+  :marginal => :yellow
+  :safe     => :green
+}
+
 // Most soils are lifted at a gradient of about 1, and designers keep below a third of that.
-pub table Risk | note: Str     | color: Color {
-  safe         | "safe"        | :green
-  marginal     | "marginal"    | :yellow
-  boiling      | "soil boils!" | :red
+pub table Risk | note: Str     | grade: Grade {
+  safe         | "safe"        | :safe
+  marginal     | "marginal"    | :marginal
+  boiling      | "soil boils!" | :failing
 }
 
 // A gradient that is exactly on a limit can come out of the solver a hair to either side of it.
