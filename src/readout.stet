@@ -1,8 +1,21 @@
-// The two lines of results under the picture.
+// The verdict and the two lines of results under the picture.
 import extra/term_ui as ui
 import extra/tui { Run, Style }
 import ./results { Figures, Results }
+import ./verdict
 import ./wording
+
+// It's a solid bar, so that it stands out even in a terminal with no colors.
+pub fn banner(found: Results) {
+  given = verdict.of(found) else return ui.label("No verdict", width: :fit)
+  var text = wording.word(given.grade).upper_ascii()
+  if not given.checks.is_empty() {
+    text += ": " + given.checks.map(check => check.title).join(", ")
+  }
+
+  style = Style { color: wording.color(given.grade), bold: true, reverse: true }
+  ui.label(" {text} ", style: style, width: :fit)
+}
 
 pub fn show(found: Results) {
   flows = wording.flows(found.balance)

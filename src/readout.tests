@@ -28,6 +28,13 @@ test "results that don't balance are not, and give no figures" {
   expect not lines.contains("Leakage") and not lines.contains("700")
 }
 
+test "nor do they get a verdict" {
+  found = Results.new(Balance { inflow: 12.6, outflow: 12.5 }, sound_figures)
+  var session = ui.Session.new((80, 1))
+  frame = session.render((edit provider) => with ui.View = edit provider { banner(found) })
+  expect frame.text().trim() == "No verdict"
+}
+
 test "the longest results fit in 80 columns" {
   leakage = each(0.000314, 0.0000314, 3.14e-12, 31416.0)
   steep = Gradient { slope: 20.0, spot: Spot.at(48, 0) }

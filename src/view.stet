@@ -40,28 +40,20 @@ pub fn show(edit state: App, path: Path) {
 fn drawing_board(edit state: App, path: Path) {
   title_line(state)
   ui.canvas((edit frame) => picture.draw(edit frame, state.editor, state.coloring))
+  verdict_line(state.editor)
   readout.show(state.editor.study.results)
   palette(state.editor)
   status_line(state)
   hints.line([
-    ("arrows", "move"),
     ("Space", "paint"),
     ("x", "remove"),
     ("p", "pen"),
     ("b", "box"),
     ("r", "layer"),
     ("<>", "dam"),
+    ("+-[]", "water"),
     ("u", "undo"),
-  ])
-  hints.line([
-    ("+-", "reservoir"),
-    ("[]", "tailwater"),
-    ("v", "view"),
-    ("s", "save"),
-    ("c", "compare"),
-    ("n", "new"),
     ("?", "help"),
-    ("q", "quit"),
   ])
 
   if ui.is_pressed(:char('s')) { state.ask_for_name() }
@@ -99,6 +91,21 @@ fn head_legend() {
 
   runs.push(Run { text: " m" })
   ui.styled_text(runs, wraps: false)
+}
+
+// The picture leaves no row for a second line of hints, so they share the verdict's.
+fn verdict_line(drawing: Editor) {
+  ui.row(gap: 1, () => {
+    readout.banner(drawing.study.results)
+    hints.in_spare_room([
+      ("s", "save"),
+      ("c", "compare"),
+      ("q", "quit"),
+      ("v", "view"),
+      ("n", "new"),
+      ("arrows", "move"),
+    ])
+  })
 }
 
 fn palette(drawing: Editor) {

@@ -40,13 +40,45 @@ test "it shows the water's lines, and the figures as final" {
 test "the lines and figures shift with each change" {
   before = screen_after("").lines().map(line => Text(line))
   after = screen_after(each(" ", "pjj", "4jjr", "6H ", "L>")).lines().map(line => Text(line))
-  expect after[9..15] != before[9..15] and after[18] != before[18]
+  expect after[9..15] != before[9..15] and after[19] != before[19]
 }
 
 test "the exit gradient is called safe, marginal or boiling" {
   expect screen_after("pJJp").contains("Exit gradient 0.092 safe")
   expect screen_after("").contains("Exit gradient 0.471 marginal")
   expect screen_after("4r").contains("soil boils!")
+}
+
+// The bar under the picture.
+fn verdict_after(keys: Str, columns: Int = 80) -> Text {
+  var state = App {}, session = ui.Session.new((columns, 24))
+  session.send_keys(keys, uses_alt: false)
+  frame = session.render((edit provider) => with ui.View = edit provider { show(edit state, path) })
+  bar = frame.runs()[18][0]
+  expect bar.style.bold and bar.style.reverse
+  expect not frame.runs()[19].any(run => run.style.reverse)
+  bar.text.trim()
+}
+
+test verdict_after {
+  ""                              => "MARGINAL: exit gradient"
+  "pJJp"                          => "SAFE"
+  "j4r"                           => "MARGINAL: heave"
+  "j4r-"                          => "SAFE"
+  "nlbLl "                        => "FAILS: heave"
+  "nlbLl Hh6 "                    => "SAFE"
+  "nlbLLLL "                      => "FAILS: heave"
+  "npJJJJp"                       => "SAFE"
+  "npJJJJp++++"                   => "FAILS: sliding"
+  "nbHj lkxlx"                    => "UNKNOWN: sliding"
+  "n--------------"               => "SAFE"
+  "n--------------]]]]]]]]]]]]]]" => "MARGINAL: exit gradient"
+}
+
+test "the longest verdict is whole at 60 columns, and so is each hint beside it" {
+  (keys, columns) = ("nHh<Lll ", each(60..=80))
+  expect verdict_after(keys, columns) == "MARGINAL: exit gradient, heave, sliding"
+  expect not screen_after(keys, (columns, 24)).lines()[18].contains("…")
 }
 
 test "a gradient just inside marginal isn't printed as one that boils or is safe" {
@@ -99,7 +131,7 @@ test "each number paints what README.md says, and is marked in the palette" {
   session.send_keys("{key} ", uses_alt: false)
   frame = session.render((edit provider) => with ui.View = edit provider { show(edit state, path) })
   expect frame.text().contains("At 47 m, 1 m deep: {name},")
-  expect frame.runs()[20].filter(run => run.style.reverse).map(run => run.text) == ["{key} {name}"]
+  expect frame.runs()[21].filter(run => run.style.reverse).map(run => run.text) == ["{key} {name}"]
 }
 
 test "< moves the heel and > the toe" {
