@@ -1,6 +1,6 @@
 // Settles the pressure across the grid, by Darcy's law and the rule that each cell passes on all
 // the water that it takes in.
-import ./design { Design, Water }
+import ./design { Design, Level, Water }
 import ./grid { Grid, Side, Spot, share_a_face }
 import ./network { Network, Share }
 import ./reach { is_cut_off, is_inlet, is_reach }
@@ -96,6 +96,13 @@ pub fn settle(plan: Design) -> Field {
   }
 
   Field { plan, readings, upstream, downstream }
+}
+
+// Where each head lies between the two waters doesn't depend on their levels, so the ground needn't
+// be settled again.
+pub fn Field.with_reservoir(take self, reservoir: Level) -> Field {
+  @plan.reservoir = reservoir
+  self
 }
 
 // Joins up the ground that both waters reach. A drain stands in for the tailwater.

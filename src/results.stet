@@ -1,9 +1,10 @@
 // The figures by which a design is judged, and the check that they have to pass. Each is for one
 // meter of the dam's length.
-import ./design { Design, water_weight }
+import ./design { Design, Level, water_weight }
 import ./field { Field }
 import ./grid { Column, Side, Spot }
 import ./heave { Heave }
+import ./safe_level
 import ./sliding { Sliding }
 
 // How far inflow and outflow may differ, as a part of the smaller.
@@ -33,6 +34,7 @@ pub data Figures {
   drain: Gradient?,
   heave: Heave,
   sliding: Sliding,
+  safe_level: Level?,  // the highest for the reservoir
 }
 
 // Nothing can show a figure that isn't final, since there are then no figures to show.
@@ -54,17 +56,18 @@ pub fn measure(settled: Field) -> Results {
   Results.new(balance, Figures {
     leakage: balance.outflow,
     uplift,
-    exit: steepest(settled, (spot, side) => field.beyond(settled.plan, spot, side) is :water(_)),
+    exit: exit_of(settled),
     drain: steepest(settled, (spot, side) => {
       spot.neighbor(side) is some(next) and settled.plan.is_drain(next)
     }),
     heave: heave.check(settled),
     sliding: sliding.check(settled.plan, uplift),
+    safe_level: safe_level.highest(settled),
   })
 }
 
 // Water enters and leaves through the beds of the two waters, and through the drains' pipes.
-fn balance_of(settled: Field) -> Balance {
+pub fn balance_of(settled: Field) -> Balance {
   var balance = Balance { inflow: 0.0, outflow: 0.0 }
   for column in 0..grid.columns { balance.add(settled.flow(Spot.at(column, 0), :top)) }
   for spot in grid.all_spots {
@@ -88,7 +91,7 @@ pub fn cell_under_base(plan: Design, column: Column) -> Spot? {
     .first_where(spot => not plan.is_wall(spot))
 }
 
-fn uplift_of(settled: Field) -> Uplift {
+pub fn uplift_of(settled: Field) -> Uplift {
   dam = settled.plan.dam
   var heads = List<F64>(), unread: Size = 0
   for column in dam.heel..=dam.toe {
@@ -98,6 +101,10 @@ fn uplift_of(settled: Field) -> Uplift {
 
   if heads.is_empty() and unread > 0 { return Uplift { force: none, unread } }
   Uplift { force: water_weight * F64(grid.cell_width) * heads.sum(), unread }
+}
+
+pub fn exit_of(settled: Field) -> Gradient? {
+  steepest(settled, (spot, side) => field.beyond(settled.plan, spot, side) is :water(_))
 }
 
 // The steepest gradient in soil at any of the chosen faces, of those that water leaves by.

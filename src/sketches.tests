@@ -14,6 +14,7 @@ pub const sound_figures = Figures {
   drain: none,
   heave: Heave { factor: :ample, place: none },
   sliding: Sliding { weight: 3000.0, thrust: 0.0, factor: :ample },
+  safe_level: 1000,
 }
 
 // Paints the rectangle between two (column, row) corners.
