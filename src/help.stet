@@ -18,6 +18,7 @@ const topics: List<(Text, Text)> = [
   ("⠉⠒⠤⣀", "Each line stands for an eighth of the leakage."),
   ("▆▅▃▂", "The bars in the dam's base show the push on it."),
   ("▲", "The steepest exit. Water lifts soil at a gradient of 1."),
+  ("!", "The column where heave is worst, if it isn't safe."),
   ("╳  ?", "Cut off from all water. A + after the uplift means that"),
   ("", "it leaves out the part of the base marked with ?."),
   ("head", "How far above the ground water would rise in a pipe."),

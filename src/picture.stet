@@ -102,6 +102,7 @@ fn draw_section(
   draw_ground(edit frame, layout, shown, coloring, selection)
   draw_uplift(edit frame, layout, shown.settled)
   draw_arrows(edit frame, layout, shown, coloring)
+  draw_heave(edit frame, layout, shown)
   draw_scale(edit frame, layout)
 }
 
@@ -212,6 +213,17 @@ fn draw_arrows(edit frame: Frame, layout: Layout, shown: Study, coloring: Colori
     if y == 0 {
       layout.put(edit frame, (x, y), tiles.steepest_exit(wording.risk(steepest)))
     }
+  }
+}
+
+// Marks the column where heave is worst, unless it's safe.
+fn draw_heave(edit frame: Frame, layout: Layout, shown: Study) {
+  found = shown.results.final?.heave else return
+  grade = found.factor.grade()
+  if grade is :safe { return }
+  place = found.place else panic("only an ample factor has no place")
+  for x in place.column * layout.zoom..(place.column + 1) * layout.zoom {
+    layout.put(edit frame, (x, -1), tiles.heave_mark(grade))
   }
 }
 

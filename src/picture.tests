@@ -149,6 +149,21 @@ test "the bars in the base show the head under each column, or that it has no re
   }
 }
 
+test "the column of the worst heave is marked just above the ground, unless that's safe" (
+  seed: u64,
+) {
+  drawing = Editor.new(engineered(seed))
+  ((size, zoom), found) = (sizes[each(0, 3)], drawing.study.results.final?.heave)
+  seen = look_at(App { editor: drawing }, size, zoom)
+  marked = if darcy.heave_factor(drawing.study.settled) < 1.5 - 1e-12 {
+    found?.place?.column
+  } else {
+    none
+  }
+
+  for x in 0..76 * zoom { expect (seen.glyph(x, -1) == '!') == (marked == x / zoom) }
+}
+
 // A place in the ground, in dots from its top left corner. A character has two by four.
 fn in_dots(spot: Spot, point: Point, zoom: Int) -> (F64, F64) {
   ((F64(spot.column) + point.x) * F64(2 * zoom), (F64(spot.row) + point.y) * F64(4 * zoom))

@@ -2,6 +2,7 @@
 // terminals that show no colors.
 import extra/tui { Color, Style }
 import ./design { Cell, Level }
+import ./factor { Grade }
 import ./field { Field }
 import ./grid { Spot }
 import ./wording { Risk }
@@ -44,6 +45,10 @@ pub fn uplift(head: F64?) -> Tile {
 
 pub fn steepest_exit(risk: Risk) -> Tile {
   Tile { glyph: '▲', ink: :black, paper: wording.color(risk.grade) }
+}
+
+pub fn heave_mark(grade: Grade) -> Tile {
+  Tile { glyph: '!', ink: :black, paper: wording.color(grade) }
 }
 
 // The soils' colors stay apart when they're rounded to a terminal's 256.

@@ -199,6 +199,11 @@ test "arrows show which way the water goes, and a mark where it comes out most s
   expect swapped.char_list()[4 + 27] == '▲' and swapped.char_list()[4 + 48] == '↓'
 }
 
+test "clay under a skin of sand is marked for heave, until the reservoir is lowered" {
+  expect screen_after("j4r").lines()[5].char_list().find('!') == 4 + 48
+  expect not screen_after("j4r-").contains("!")
+}
+
 test "the base shows where its uplift has no reading" {
   screen = screen_after("pJJJJpHpKKKK")
   expect screen.lines()[5].contains("?".repeat(7)) and screen.contains("+ kN/m")
