@@ -63,7 +63,9 @@ fn Layout.places(self, spot: Spot) -> List<Place> {
   )
 }
 
+// What has scrolled into the scale's columns is left out.
 fn Layout.put(self, edit frame: Frame, place: Place, tile: Tile) {
+  if @column + place.0 < margin { return }
   frame.put(@column + place.0, @row + place.1, "{tile.glyph}", tile.style())
 }
 

@@ -11,7 +11,7 @@ with Fs, Disk, FileInfo, FileControl = FakeDisk.new()
 // The characters of the picture, and where the ground's top left corner is among them.
 data Sighting { glyphs: List<List<Char>>, zoom: Int, left: Int, top: Int }
 
-// It's none off the screen, and in the four columns that the scale may cover.
+// It's none off the screen, and in the four columns that the scale takes.
 fn Sighting.glyph(self, x: Int, y: Int) -> Char? {
   if @left + x < 4 { return none }
   (try @glyphs.get(@top + y)).get(@left + x)
@@ -126,6 +126,17 @@ test "the same holds of the part that a small terminal shows" (
   seen = look_at(App { editor: drawing, coloring }, (size.0, size.1), 1)
   expect seen.cell(cursor) == ['+']
   check_ground(seen, drawing, coloring)
+}
+
+test "in a narrow terminal the scale has its columns to itself" (
+  cursor: Spot,
+  columns: SmallWidth,
+) {
+  seen = look_at(App { editor: drawing_of(Design.on(:clay), cursor) }, (min(columns, 80), 24), 1)
+  for y, line in seen.glyphs {
+    label = if y % 2 == 0 { "{8 - 2 * y}_" } else { "" }
+    expect line[..4] == label.pad_start(4).char_list()
+  }
 }
 
 test "the bars in the base show the head under each column, or that it has no reading" (seed: u64) {
