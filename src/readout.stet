@@ -1,7 +1,7 @@
 // The verdict and the two lines of results under the picture.
 import extra/term_ui as ui
 import extra/tui { Run, Style }
-import ./results { Figures, Results }
+import ./results { Figures, Gradient, Results }
 import ./verdict
 import ./wording
 
@@ -41,15 +41,21 @@ pub fn show(found: Results) {
 }
 
 fn figure_runs(figures: Figures) -> List<Run> {
-  risk = wording.risk(figures.exit)
   [
     Run { text: "Leakage " },
     strong(wording.amount(figures.leakage)),
     Run { text: " m³/day/m  Uplift " },
     strong(wording.uplift(figures.uplift)),
     Run { text: if figures.uplift.force is none { "" } else { " kN/m" } },
+  ] + exit_runs(figures.exit)
+}
+
+fn exit_runs(exit: Gradient?) -> List<Run> {
+  if exit is none { return [Run { text: "  No exit gradient" }] }
+  risk = wording.risk(exit)
+  [
     Run { text: "  Exit gradient " },
-    strong(wording.gradient(figures.exit)),
+    strong(wording.gradient(exit)),
     Run { text: " {risk.note}", style: Style { color: wording.color(risk.grade) } },
   ]
 }

@@ -89,6 +89,7 @@ test "a gradient just inside marginal isn't printed as one that boils or is safe
 test "a wall down to the bedrock stops the water" {
   screen = screen_after("pJJJJ")
   expect screen.contains("Leakage 0 m³") and screen.contains("FINAL: inflow 0, outflow 0")
+  expect screen.lines()[19].ends_with("kN/m  No exit gradient")
   expect not screen.chars.any(char => char is '⠁'..='⣿')
 }
 
