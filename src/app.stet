@@ -20,6 +20,7 @@ pub type Question =
   | replace(Frozen<Design>)  // this design, which has the name that was typed
   | delete(Entry)
   | help
+  | working
   | quit
 
 pub data App {

@@ -3,6 +3,7 @@ import extra/term_ui as ui
 import ./app { App }
 import ./help
 import ./shelf_file
+import ./working
 
 pub fn show(edit state: App, path: Path) {
   // What's given up is the very design that the question was about.
@@ -35,6 +36,9 @@ pub fn show(edit state: App, path: Path) {
       state.delete(path, entry)
     }
     :help => if help.show() { state.question = none }
+    :working => if working.show(state.editor.plan(), state.editor.study.results) {
+      state.question = none
+    }
     :quit => if confirm(edit state, "Quit", "This design isn't saved.") { ui.quit() }
   }
 }

@@ -56,6 +56,7 @@ fn drawing_board(edit state: App, path: Path) {
     ("?", "help"),
   ])
 
+  if ui.is_pressed(:char('f')) { state.question = :working }
   if ui.is_pressed(:char('s')) { state.ask_for_name() }
   if ui.is_pressed(:char('c')) { state.start_comparing(path) }
   if ui.is_pressed(:char('n')) { state.open(path, Design.on(:sand)) }
@@ -98,6 +99,7 @@ fn verdict_line(drawing: Editor) {
   ui.row(gap: 1, () => {
     readout.banner(drawing.study.results)
     hints.in_spare_room([
+      ("f", "working"),
       ("s", "save"),
       ("c", "compare"),
       ("q", "quit"),

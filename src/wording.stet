@@ -4,6 +4,7 @@ import extra/tui { Color }
 import ./design { Level }
 import ./factor { Grade }
 import ./results { Balance, Gradient, Uplift }
+import ./sliding { Sliding }
 
 // Leakage runs from thousands down to millionths, so it's given to three digits, wherever they are.
 pub fn amount(value: F64) -> Text {
@@ -27,6 +28,10 @@ pub fn uplift(push: Uplift) -> Text {
   force = push.force else return "no reading"
   "{force.to_fixed(0)}{if push.unread > 0 { "+" } else { "" }}"
 }
+
+pub fn sliding(found: Sliding) -> Text { (found.factor else return "no reading").text() }
+
+pub fn safe_level(highest: Level?) -> Text { level(highest else return "none") }
 
 // A marginal gradient is never rounded to a number that would be safe or boiling.
 pub fn gradient(steepest: Gradient?) -> Text {
