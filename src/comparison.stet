@@ -5,11 +5,13 @@ import ./app { App, Entry }
 import ./hints
 import ./picture
 import ./ranking { Measure }
+import ./verdict
 import ./wording
 
 const leading_columns: List<ui.TableColumn> = [
   ui.TableColumn { title: "Design" },
   ui.TableColumn { title: "Levels", width: :fixed(9), align: :right },
+  ui.TableColumn { title: "Verdict", width: :fixed(8) },
 ]
 
 const most_rows = 10
@@ -43,7 +45,7 @@ pub fn show(edit state: App, path: Path) {
 fn table_of(entries: [Entry], selected: Size) -> Size {
   columns = leading_columns + Measure.all.map(measure => ui.TableColumn {
     title: measure.title,
-    width: :fixed(12),
+    width: :fixed(measure.width),
     align: :right,
   })
 
@@ -54,6 +56,7 @@ fn table_of(entries: [Entry], selected: Size) -> Size {
     match column {
       0 => ui.label(entry.name)
       1 => ui.label(levels(entry), align: :right)
+      2 => verdict_cell(entry)
       else => {
         measure = Measure.all[column - leading_columns.size]
         is_best = entries.size > 1 and measure.is_best(entry.study.results, all_results)
@@ -62,6 +65,11 @@ fn table_of(entries: [Entry], selected: Size) -> Size {
       }
     }
   })
+}
+
+fn verdict_cell(entry: Entry) {
+  given = verdict.of(entry.study.results) else return ui.label("")
+  ui.label(wording.word(given.grade), style: Style { color: wording.color(given.grade) })
 }
 
 fn levels(entry: Entry) -> Text {

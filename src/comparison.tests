@@ -3,7 +3,7 @@ import extra/tui { Frame }
 import ./design { Design, Level }
 import ./editor { Editor }
 import ./shelf_file
-import ./sketches { engineered, full_cutoff, pocket }
+import ./sketches { engineered, full_cutoff, pocket, walled }
 import ./study { Study }
 import ./tiles { Coloring }
 import ./view
@@ -61,6 +61,10 @@ test "the picture follows the selection down a table that scrolls" {
   expect shows_picture(lines_after(edit state, "c" + "j".repeat(11)), 10, plans[11], :soils)
 }
 
+fn verdict_word(plan: Design) -> Text {
+  wording.word(verdict.of(Study.of(plan).results)?.grade else panic("it isn't final"))
+}
+
 // A design's four figures: the number that is compared, if it can be, and the text for it.
 fn figures_of(plan: Design) -> [(F64?, Text); 4] {
   found = Study.of(plan).results.final else panic("it isn't final")
@@ -76,11 +80,13 @@ test "each row has its own design's figures, and the least in each column is mar
   plans = List.filled_by(4, row => engineered(seed +% u64(row)))
   var state = app_with(plans)
   (lines, table) = (lines_after(edit state, "c"), plans.map(plan => figures_of(plan)))
-  expect lines[1].words().list().join(" ") == "Design Levels Leakage Uplift Exit grad. Into drains"
+  expect lines[1].words().list().join(" ")
+    == "Design Levels Verdict Leakage Uplift Exit grad Into drains"
   for row, plan in plans {
     var expected = if row == 0 { "(being drawn)" } else { "row {row}" }
     expected += " {(F64(plan.reservoir) / 100.0).to_fixed(1)}"
     expected += "/{(F64(plan.tailwater) / 100.0).to_fixed(1)}"
+    expected += " {verdict_word(plan)}"
     for column, (value, text) in table[row] {
       least = table.filter_map(figures => figures[column].0).min() else 0.0
       is_best = value is some(own) and own <= least * 1.0001
@@ -89,6 +95,18 @@ test "each row has its own design's figures, and the least in each column is mar
 
     expect lines[2 + row].words().list().join(" ") == expected
   }
+}
+
+test "a long name keeps 16 characters, and no figure is cut" {
+  tight = Design { ..Design.on(:clay), reservoir: 999, tailwater: 985 }
+  boxed = walled(walled(Design.on(:sand), (28, 0), (28, 11)), (47, 0), (47, 11))
+  _ = shelf_file.set(path, "abcdefghijklmnopqrstuvwxyz", tight, none)
+
+  // There are enough rows for the table to scroll.
+  var state = app_with([Design.sample(), boxed] + List.filled(10, Design.on(:clay)))
+  lines = lines_after(edit state, "c")
+  expect lines[3].starts_with("abcdefghijklmnop…") and lines[4].contains(" no reading ")
+  expect lines[..12].join("").count("…") == 1
 }
 
 test "it warns if either level differs" {

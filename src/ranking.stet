@@ -2,11 +2,12 @@
 import ./results { Results }
 import ./wording
 
-pub table Measure | title: Str {
-  leakage         | "Leakage"
-  uplift          | "Uplift"
-  exit            | "Exit grad."
-  drain           | "Into drains"
+// The widths leave a name 16 characters and an ellipsis at 80 columns.
+pub table Measure | title: Str    | width: Size {
+  leakage         | "Leakage"     | 9
+  uplift          | "Uplift"      | 10
+  exit            | "Exit grad"   | 9
+  drain           | "Into drains" | 11
 }
 
 // It's none if the figure can't be compared: it isn't final, or it leaves out some of the base.

@@ -371,10 +371,11 @@ fn row_for(screen: Str, name: Str) -> List<Text> {
 test "saved designs are compared, and the best of each column is marked" {
   _ = screen_after("splain\rpJJpswalled\ruuuKKH6pllpsdrained\r")
   screen = screen_after("c")
-  expect row_for(screen, "plain") == ["plain", "8.0/1.0", "23.5", "678", "0.471", "*none"]
+  expect row_for(screen, "plain")
+    == ["plain", "8.0/1.0", "marginal", "23.5", "678", "0.471", "*none"]
   expect row_for(screen, "walled").map(word => word.starts_with("*"))
-    == [false, false, true, false, true, true]
-  expect row_for(screen, "drained")[2..] == ["29.3", "*404", "0.141", "0.426"]
+    == [false, false, false, true, false, true, true]
+  expect row_for(screen, "drained")[3..] == ["29.3", "*404", "0.141", "0.426"]
   expect not screen.contains("levels differ") and screen_after("+c").contains("levels differ")
 }
 
