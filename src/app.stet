@@ -29,7 +29,8 @@ pub data App {
   // What the file held when it was last read or written.
   saved: Frozen<List<Entry>> = Frozen.of([]),
   is_comparing: Bool = false,
-  selected: Size = 0,  // a position in `compared()`
+  is_comparing_safety: Bool = false,  // in place of the four figures
+  selected: Size = 0,                 // a position in `compared()`
   typed_name: Text = "",
   question: Question? = none,
   // A message about the last thing that the user did.
@@ -106,7 +107,7 @@ pub fn App.compared(self) -> List<Entry> {
 }
 
 pub fn App.start_comparing(edit self, path: Path) {
-  (@is_comparing, @selected) = (true, 0)
+  (@is_comparing, @is_comparing_safety, @selected) = (true, false, 0)
   @notice.clear()
   _ = @reload(path)
 }

@@ -18,11 +18,18 @@ const most_rows = 10
 
 pub fn show(edit state: App, path: Path) {
   entries = state.compared()
-  ui.label(
-    "Leakage is in m³/day/m, uplift in kN/m and levels in m. * marks the best.",
-    style: Style { dim: true },
-  )
-  state.selected = table_of(entries, state.selected)
+  (measures, units, other_measures) = if state.is_comparing_safety {
+    (
+      ranking.safety_measures,
+      "Heave and sliding are factors of safety. Levels are in m.",
+      "figures",
+    )
+  } else {
+    (ranking.flow_measures, "Leakage is in m³/day/m, uplift in kN/m and levels in m.", "safety")
+  }
+
+  ui.label("{units} * marks the best.", style: Style { dim: true })
+  state.selected = table_of(entries, measures, state.selected)
   chosen = entries[state.selected]
   ui.canvas((edit frame) => picture.draw_study(edit frame, chosen.study.value, state.coloring))
   for remark in remarks(state.notice, entries) { ui.label(remark, style: Style { color: :yellow }) }
@@ -30,6 +37,7 @@ pub fn show(edit state: App, path: Path) {
     ("↑↓", "select"),
     ("Enter", "open"),
     ("d", "delete"),
+    ("f", other_measures),
     ("v", "view"),
     ("Esc", "back"),
     ("q", "quit"),
@@ -37,13 +45,14 @@ pub fn show(edit state: App, path: Path) {
 
   if ui.is_pressed(:char('j')) { state.selected = min(state.selected + 1, entries.size - 1) }
   if ui.is_pressed(:char('k')) { state.selected = max(state.selected - 1, 0) }
+  if ui.is_pressed(:char('f')) { state.is_comparing_safety = not state.is_comparing_safety }
   if ui.is_pressed(:enter) { state.open(path, chosen.plan()) }
   if state.selected > 0 and ui.is_pressed(:char('d')) { state.question = :delete(chosen) }
   if ui.is_pressed(:escape) or ui.is_pressed(:char('c')) { state.stop_comparing() }
 }
 
-fn table_of(entries: [Entry], selected: Size) -> Size {
-  columns = leading_columns + Measure.all.map(measure => ui.TableColumn {
+fn table_of(entries: [Entry], measures: [Measure], selected: Size) -> Size {
+  columns = leading_columns + measures.map(measure => ui.TableColumn {
     title: measure.title,
     width: :fixed(measure.width),
     align: :right,
@@ -58,7 +67,7 @@ fn table_of(entries: [Entry], selected: Size) -> Size {
       1 => ui.label(levels(entry), align: :right)
       2 => verdict_cell(entry)
       else => {
-        measure = Measure.all[column - leading_columns.size]
+        measure = measures[column - leading_columns.size]
         is_best = entries.size > 1 and measure.is_best(entry.study.results, all_results)
         text = "{if is_best { "*" } else { "" }}{measure.text_for(entry.study.results)}"
         ui.label(text, style: Style { color: if is_best { :green } else { :usual } }, align: :right)

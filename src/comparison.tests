@@ -97,6 +97,35 @@ test "each row has its own design's figures, and the least in each column is mar
   }
 }
 
+// The words of each saved design's row, after its levels.
+fn saved_rows(lines: [Text], count: Size) -> List<Text> {
+  lines[3..3 + count].map(line => line.words().list()[2..].join(" "))
+}
+
+test "each row shows its verdict, and f swaps the figures for the checks and back" {
+  for (name, keys) in [("a", ""), ("b", "nlbLl "), ("c", "npJJJJp"), ("d", "nbHj lkxlx")] {
+    var run = App.new(shelf_file.load(path))
+    _ = lines_after(edit run, "{keys}s{name}\r")
+  }
+
+  var state = App {}
+  before = lines_after(edit state, "c")
+  expect saved_rows(before, 4).map(row => Text(row.cut(' ').0))
+    == ["marginal", "fails", "safe", "unknown"]
+
+  after = lines_after(edit state, "f")
+  expect after[1].words().list().join(" ")
+    == "Design Levels Verdict Heave Sliding Highest safe level"
+  expect saved_rows(after, 4) == [
+    "marginal 3.11 *3.00 5.5",
+    "fails 0.89 2.44 5.0",
+    "safe *>100 1.95 *8.5",
+    "unknown 3.43 no reading none",
+  ]
+
+  expect lines_after(edit state, "f") == before and lines_after(edit state, "fcc") == before
+}
+
 test "a long name keeps 16 characters, and no figure is cut" {
   tight = Design { ..Design.on(:clay), reservoir: 999, tailwater: 985 }
   boxed = walled(walled(Design.on(:sand), (28, 0), (28, 11)), (47, 0), (47, 11))
@@ -104,7 +133,7 @@ test "a long name keeps 16 characters, and no figure is cut" {
 
   // There are enough rows for the table to scroll.
   var state = app_with([Design.sample(), boxed] + List.filled(10, Design.on(:clay)))
-  lines = lines_after(edit state, "c")
+  lines = lines_after(edit state, each("c", "cf"))
   expect lines[3].starts_with("abcdefghijklmnop…") and lines[4].contains(" no reading ")
   expect lines[..12].join("").count("…") == 1
 }

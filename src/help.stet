@@ -13,10 +13,10 @@ const topics: List<(Text, Text)> = [
   ("< >", "Bring the dam's heel or toe to the cursor."),
   ("u U  n", "Undo, redo. Start again on plain sand."),
   ("v", "Color the ground by its soil, or by its head."),
-  ("f", "Show the working for the verdict, and the highest safe level."),
+  ("f", "Show the working. In the comparison, swap the figures."),
   ("s  c  q", "Save. Compare and open saved designs. Quit."),
-  ("", ""),
   ("verdict", "The worst of three checks: exit gradient, heave and sliding."),
+  ("safe level", "The highest that the reservoir can be with a safe verdict."),
   ("⠉⠒⠤⣀", "Each line stands for an eighth of the leakage."),
   ("▆▅▃▂", "The bars in the dam's base show the push on it."),
   ("▲", "The steepest exit. Water lifts soil at a gradient of 1."),

@@ -1,16 +1,25 @@
-// The measures by which designs are compared. Less is better in each.
+// The measures by which designs are compared.
+import ./factor { Factor }
 import ./results { Results }
 import ./wording
 
 // The widths leave a name 16 characters and an ellipsis at 80 columns.
-pub table Measure | title: Str    | width: Size {
-  leakage         | "Leakage"     | 9
-  uplift          | "Uplift"      | 10
-  exit            | "Exit grad"   | 9
-  drain           | "Into drains" | 11
+pub table Measure | title: Str           | width: Size | is_more_better: Bool {
+  leakage         | "Leakage"            | 9           | false
+  uplift          | "Uplift"             | 10          | false
+  exit            | "Exit grad"          | 9           | false
+  drain           | "Into drains"        | 11          | false
+  heave           | "Heave"              | 9           | true
+  sliding         | "Sliding"            | 10          | true
+  safe_level      | "Highest safe level" | 21          | true
 }
 
-// It's none if the figure can't be compared: it isn't final, or it leaves out some of the base.
+// The comparison shows one of these at a time.
+pub const flow_measures: List<Measure> = [:leakage, :uplift, :exit, :drain]
+pub const safety_measures: List<Measure> = [:heave, :sliding, :safe_level]
+
+// It's none if the figure can't be compared: it isn't final, it leaves out some of the base, or no
+// level is safe.
 fn Measure.value(self, found: Results) -> F64? {
   figures = try found.final
   match self {
@@ -18,7 +27,15 @@ fn Measure.value(self, found: Results) -> F64? {
     :uplift => if figures.uplift.unread == 0 { figures.uplift.force } else { none }
     :exit => figures.exit?.slope else 0.0
     :drain => figures.drain?.slope else 0.0
+    :heave => rank_of(figures.heave.factor)
+    :sliding => rank_of(try figures.sliding.factor)
+    :safe_level => F64(try figures.safe_level)
   }
+}
+
+// Ample factors all tie, and beat any other.
+fn rank_of(found: Factor) -> F64 {
+  if found is :hundredths(count) { count } else { F64.infinity() }
 }
 
 pub fn Measure.text_for(self, found: Results) -> Text {
@@ -28,6 +45,9 @@ pub fn Measure.text_for(self, found: Results) -> Text {
     :uplift => wording.uplift(figures.uplift)
     :exit => wording.gradient(figures.exit)
     :drain => wording.gradient(figures.drain)
+    :heave => figures.heave.factor.text()
+    :sliding => wording.sliding(figures.sliding)
+    :safe_level => wording.safe_level(figures.safe_level)
   }
 }
 
@@ -36,7 +56,10 @@ pub fn Measure.is_best(self, found: Results, rivals: [Results]) -> Bool {
   claim if result { found.final is not none }
 
   own = @value(found) else return false
-  rivals.all(
-    rival => not (@value(rival) is some(other) and other * (1.0 + results.tolerance) < own)
-  )
+  rivals.all(rival => not (@value(rival) is some(other) and @beats(other, own)))
+}
+
+fn Measure.beats(self, one: F64, other: F64) -> Bool {
+  (less, more) = if @is_more_better { (other, one) } else { (one, other) }
+  less * (1.0 + results.tolerance) < more
 }
