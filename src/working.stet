@@ -53,7 +53,7 @@ fn show_checks(plan: Design, figures: Figures) {
 
   ui.label("  The reservoir is tried at each half meter up to 10 m.")
   ui.label("")
-  ui.label("A factor is safe from 1.5, and fails below 1.", style: Style { dim: true })
+  ui.label("Factors round down: safe from 1.5, marginal from 1.", style: Style { dim: true })
 }
 
 fn section(heading: Str, check: Check, figures: Figures, steps: [Text]) {
@@ -71,10 +71,11 @@ fn section(heading: Str, check: Check, figures: Figures, steps: [Text]) {
 
 fn heave_steps(found: Heave) -> List<Text> {
   place = found.place else return ["Nothing outside the dam is pushed up to speak of."]
+  push = place.push.to_fixed(if place.push < 1.0 { 4 } else { 3 })
   [
     "Worst at column {place.column}, {place.depth} m deep",
     "Held down {place.held.to_fixed(1)} m = {soil_holds} × m of soil + {wall_holds} × m of wall",
-    "Push {wording.amount(place.push)} m = head there − level of the water above",
+    "Push {push} m = head there − level of the water above",
     "Factor = held down ÷ push",
   ]
 }

@@ -30,7 +30,7 @@ test "the first design is marginal for its exit gradient, and a wall at the toe 
     "Heave 3.11, safe",
     "column 48, 2 m deep",
     "Held down 2.0 m",
-    "Push 0.642 m",
+    "Push 0.6422 m",
     "Sliding 3.00, safe",
     "Weight 3000 kN/m = 150 × 20 m",
     "Uplift 678 kN/m",
@@ -51,6 +51,8 @@ test "clay under a skin of sand is marginal for heave" {
     "Exit gradient 0.001, safe",
     "Heave 1.47, marginal",
     "column 48, 4 m deep",
+    "Held down 4.0 m",
+    "Push 2.704 m",
     "Sliding 3.50,",
     "level 7.5 m",
   ])
@@ -73,7 +75,7 @@ test "a slab over the whole bed leaks nothing, but is lifted" {
     "Heave 0.40, fails",
     "column 48, 2 m deep",
     "Held down 2.8 m",
-    "Push 7.00 m",
+    "Push 7.000 m",
     "Sliding 1.85,",
     "level 2.5 m",
   ])
