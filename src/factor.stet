@@ -12,6 +12,13 @@ pub type Factor =
 const rounding = 1e-12
 
 pub fn Factor.of(holding: F64, moving: F64) -> Factor {
+  claim if moving <= 0.0 { result is :ample }
+  claim if moving > 0.0 {
+    (if holding / moving >= 1.5 { result.grade() is :safe })
+      and (if 1.0 <= holding / moving <= 1.49999999999 { result.grade() is :marginal })
+      and (if 0.0 <= holding / moving <= 0.99999999999 { result.grade() is :failing })
+  }
+
   if moving <= 0.0 { return :ample }
   ratio = holding / moving
   if ratio > 100.0 * (1.0 + rounding) {

@@ -72,6 +72,13 @@ spec fn fits(reading: Reading, upstream: Bool, downstream: Bool) -> Bool {
 pub fn settle(plan: Design) -> Field {
   claim result.plan == plan
 
+  // Going by way of an empty reservoir shows that `with_reservoir` is as good as settling again.
+  solve(Design { ..plan, reservoir: 0 }).with_reservoir(plan.reservoir)
+}
+
+fn solve(plan: Design) -> Field {
+  claim result.plan == plan
+
   upstream = reach.reached_by(plan, :reservoir)
   downstream = reach.reached_by(plan, :tailwater)
   shares = network_of(plan, upstream.intersection(downstream)).solve()
