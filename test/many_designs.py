@@ -35,7 +35,9 @@ def press(keys, expected):
 
 press("", "FINAL")
 press("4p" + "Hj1Lk4" * 50 + "pslast\r", "Saved as last.")
-press("c", "trial 8")
+press("f", "Highest safe level")
+press("fc", "trial 8")
+press("f", "factors of safety")
 press("\x1b[F", "last")
 press("kdy", "Deleted trial 999.")
 os.write(terminal, b"q")
