@@ -24,20 +24,13 @@
 - A drain is gravel with a pipe in it. One in the reservoir's bed is a hole in that bed, and leaks like one.
 - Uplift is the whole pressure on the base, including the tailwater's. A wall or slab that hangs from the base passes on the head at its foot, and a wall that stands on the bedrock passes on nothing.
 - Any of the base that rests on cut-off ground is left out of the uplift, and the screen says so.
-- An exit gradient is called safe up to 1/3, marginal above that, and boiling from 1. One that misses a limit only by rounding (10⁻¹²) is on it. A marginal one is printed as 0.334 to 0.999, so that the number and the word agree.
-- Heave is checked at the top of each cell that has a reading, below the first row and outside the dam. The head there is the mean of that cell's and the one above's, weighted by permeability, or under a wall the cell's own. The push is that head less the level of the water over the column. Each meter of soil or drain above holds down 1 m of head, even if it's cut off, and each meter of wall 1.4 m. The factor is the least of held down ÷ push, where the push is upward.
+- An exit gradient that misses a limit only by rounding (10⁻¹²) is on it. A marginal one is printed as 0.334 to 0.999, so that the number and the word agree. If no water comes out, the board says "No exit gradient", and that check is safe.
 - Of the places within 0.01% of the least heave factor, the leftmost is named, and then the shallowest. The push and what's held down are that place's.
-- The sliding factor is 0.4 × (weight − uplift) ÷ thrust. The dam weighs 150 kN for each meter of base, the thrust is ½ × 9.81 × the difference between the squares of the levels, and walls give no help.
 - If the uplift leaves out any of the base, sliding has no reading, even with no thrust.
-- A factor is safe from 1.5, marginal from 1, and fails below that. It's cut down to two decimals. Over 100, or with no push or thrust, it reads ">100" and has no place.
 - A factor that misses a hundredth only by rounding (one part in 10¹²) is on it.
-- The verdict is the first of fails, unknown, marginal and safe that any check earns. Boiling is failing, and sliding with no reading is unknown. Unless it's safe, it names every check that earned it.
-- The highest safe level is the highest whole half meter, from the tailwater's level to 10 m, at which the reservoir would get a safe verdict. It may be "none".
-- Results that aren't final get no verdict, factors or safe level.
 - The board always shows the verdict, whole even at 60 columns, and plainer to see than the exit gradient's word. The hints beside it are left out as far as it needs their room.
-- When heave isn't safe, its column is marked just above the ground.
 - The depth scale has four columns to itself, however narrow the terminal.
-- On the board, f opens and closes a page of working, which takes the keys while it's open.
+- The page of working takes the keys while it's open. Esc and q close it too.
 - Painting soil leaves walls and drains in place, and removing them brings back the soil under them.
 - The pen paints the cell where it's put down and each cell that it enters, but not the one that it leaves.
 - q asks before it drops a design that the file doesn't hold at that moment, or if the file can't be read. Ctrl-C doesn't ask.

@@ -1,6 +1,6 @@
 # Seepage Under the Dam
 
-A full-screen terminal program for trainee engineers. Paint a dam's soils, walls and drains, set the water on both sides, and watch the flow lines shift with every key. Save designs, and compare them by leakage, uplift and exit gradient.
+A full-screen terminal program for trainee engineers. Paint a dam's soils, walls and drains, set the water on both sides, and watch the flow lines shift with every key. A verdict says whether the design will stand. Save designs, and compare them by leakage, uplift, exit gradient and safety.
 
     stet build
     tmp/main              # saves designs in seepage.json
@@ -22,15 +22,29 @@ It needs a terminal with Unicode. The picture fits 80 by 24, grows from 156 by 4
 | `<` `>` | Bring the dam's heel or toe to the cursor. |
 | `u` `U`, `n` | Undo, redo. Start again on plain sand. |
 | `v` | Color the ground by its soil, or by its head. |
+| `f` | Open or close the working for the verdict. In the comparison, swap the four figures for heave, sliding and the highest safe level. |
 | `s`, `c` | Save. Compare, open and delete saved designs. |
 | `?`, `q` | Help, which also explains the picture. Quit. |
 
-To try it, press `s` and Enter to save the first design. Type `pJJp` to drive a wall 14 m down at the toe, and then `c`. The leakage has fallen from 23.5 to 14.6 m³ a day and the exit gradient from 0.471 to 0.092, but the uplift has risen from 678 to 1084 kN.
+To try it, press `s` and Enter to save the first design. Type `pJJp` to drive a wall 14 m down at the toe, and then `c`. The leakage has fallen from 23.5 to 14.6 m³ a day and the exit gradient from 0.471 to 0.092, but the uplift has risen from 678 to 1084 kN. The verdict has gone from marginal to safe, and `f` shows that the highest safe level has risen from 5.5 to 9.5 m.
 
 ## The model
 The ground is 76 m long and 24 m deep, in cells 1 m wide and 2 m deep, under a sealed dam 10 m high. It's saturated, and the flow is steady and follows Darcy's law. Gravel, sand, silt and clay have permeabilities of 10⁻³, 10⁻⁴, 10⁻⁶ and 10⁻⁸ m/s. Figures are for one meter of the dam's length.
 
-The grid is coarse, so this is for learning and not for real dams. Against the exact answers, a flat dam's leakage is 5% low, and a 12 m sheet pile's leakage and exit gradient are 9% low. A shorter pile's exit gradient is lower still: by 21% at 4 m, and by 34% at 2 m. At a toe with no wall the exact gradient has no limit, and the figure is a mean over one cell. So "safe" errs on the hopeful side. The exit gradient is that of the top cell, so "safe" says nothing about the heave of a buried layer.
+The grid is coarse, so this is for learning and not for real dams. Against the exact answers, a flat dam's leakage is 5% low, and a 12 m sheet pile's leakage and exit gradient are 9% low. A shorter pile's exit gradient is lower still: by 21% at 4 m, and by 34% at 2 m. At a toe with no wall the exact gradient has no limit, and the figure is a mean over one cell. So "safe" errs on the hopeful side.
+
+## The verdict
+After every change, a design whose results are final gets three checks.
+
+- **Exit gradient.** It's safe up to 1/3, and marginal above that. From 1 the soil boils, which fails.
+- **Heave** is checked at the top of each cell that has a reading, below the first row and outside the dam. The head there is the mean of that cell's and the one above's, weighted by their permeabilities, or under a wall the cell's own. The push is that head less the level of the water over the column. Each meter of soil or drain above holds down 1 m of head, even if it's cut off, and each meter of wall 1.4 m. The factor is the least of held down ÷ push, where the push is upward. If it isn't safe, a `!` marks its column just above the ground.
+- **Sliding.** The dam weighs 150 kN for each meter of its base. The thrust is ½ × 9.81 × the difference between the squares of the two levels, whichever is higher. The factor is 0.4 × (weight − uplift) ÷ thrust, and walls give no help. If the uplift leaves out any of the base, sliding has no reading.
+
+A factor is safe from 1.5, marginal from 1, and fails below that. It's cut down to two decimals, not rounded. Over 100, or with no push or thrust, it reads ">100" and has no place.
+
+The verdict is the first of fails, unknown (sliding has no reading), marginal and safe that any check earns. Unless it's safe, it names every check that earned it.
+
+The highest safe level is the highest reservoir, in whole half meters from the tailwater's level to 10 m, at which the verdict would be safe with all else as it is. It may be "none". It says nothing about a reservoir that's below the tailwater.
 
 ## What's proved
 - No water flows into or out of a wall's cell. Ground that walls seal from one water, even with one cell on a slant, reads the other water's level or nothing, and no water moves in it. That the heads around a wall with a gap are right is only tested.
@@ -39,14 +53,18 @@ The grid is coarse, so this is for learning and not for real dams. Against the e
 - At any size, the picture draws each wall as a wall, with no line or arrow on it, and crosses out soil exactly when it has no reading. The cursor, the scale and the dialogs are drawn on top, and aren't covered. That every cell is drawn, and where the picture sits on the screen, are only tested.
 - The heads, lines and figures that are kept with a design are the ones worked out from that design. That the screen shows those of the right design is only tested.
 - A design has figures exactly when its inflow and outflow agree within 0.01%, and its leakage is that outflow. The agreement is checked after every change. Adding up the two flows, and saying FINAL or NOT FINAL on the screen, are only tested.
-- An exit gradient is judged safe up to 1/3, boiling from 1, and marginal between them. The proof leaves out the 10⁻¹¹ just inside each end of marginal, where rounding is allowed for. Working out the gradient, and showing the verdict, are only tested.
+- An exit gradient is judged safe up to 1/3, boiling from 1, and marginal between them. The proof leaves out the 10⁻¹¹ just inside each end of marginal, where rounding is allowed for. Working out the gradient, and showing its word, are only tested.
+- A factor is judged safe from 1.5, marginal from 1, and failing from 0 to 1. The proof leaves out the 10⁻¹¹ just under each limit, where rounding is allowed for. Working out heave and sliding, and printing a factor, are only tested.
+- A design is called safe exactly when its results are final and all three checks are safe. Results that aren't final have no verdict, factors or safe level. Any other verdict is the worst that a check earned, and names just the checks that earned it. That boiling counts as failing and no reading as unknown, and showing the verdict, are only tested.
+- With the reservoir at the highest safe level the verdict is safe, and at every half meter above it isn't. If there's none, no half meter from the tailwater's level up is safe. Showing the level is only tested.
 - Saving to the list of designs, or deleting from it, loses or changes no design but the one that was given up. One is given up only after `y` is pressed at a question, and the question to replace or delete gives up just the design that it was asked about. Nothing else in the program changes a file. The questions' words, and reading and writing the file, are only tested.
 
 The proofs are about calls that return. That the solver never panics and that every line ends are only tested.
 
 ## What's only tested
 - The heads, leakage, uplift and both gradients are right. They're tested against a plain statement of Darcy's law, on random designs with mixed soils, slabs, drains and the water running either way, and against textbook answers.
+- The factors for heave and sliding, and heave's place, are right. They're tested against a plain statement of their rules, on random designs and on worked cases. The page of working gives those cases' figures, and it and the verdict fit in 60 columns.
 - Every design balances, and wherever water moves it has eight unbroken lines. Each starts in the middle of its eighth of the leakage, and in designs with no drains it's tested to keep that share all the way. A single drain takes its share of the lines, to within one.
-- Random designs are read back off the screen, from a terminal that scrolls to one where a cell takes four characters each way. The ground, lines, arrows and bars are where they should be, as are the waters and the scale.
-- The comparison gives each row its own figures, marks the least, and pictures the row that's selected. It warns whenever the levels differ. The keys and undo do what they say.
+- Random designs are read back off the screen, from a terminal that scrolls to one where a cell takes four characters each way. The ground, lines, arrows, bars and heave mark are where they should be, as are the waters and the scale.
+- The comparison gives each row its own verdict and figures, marks the best, and pictures the row that's selected. It warns whenever the levels differ. The keys and undo do what they say.
 - Saved designs survive crashes, power cuts and other runs that save to the same file. `q` asks before it drops a design that the file no longer holds. A file from an earlier version still means the same designs.
