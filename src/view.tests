@@ -414,6 +414,12 @@ test "the help fits on the screen, and takes the keys until it's closed" {
   expect screen_after("? +\x1b") == screen_after("")
 }
 
+test "the hints and the help tell of f, the verdict and the mark" {
+  expect screen_after("nHh<Lll ", (60, 24)).contains("f working")
+  expect screen_after("c").contains("f safety") and screen_after("cf").contains("f figures")
+  expect screen_after("?").contains(each("the working", "verdict", "safe level", "heave is worst"))
+}
+
 test "n starts again on plain sand, and can be undone" {
   expect screen_after("+n").contains("Uplift 883 kN/m") and screen_after("+nu") == screen_after("+")
 }
