@@ -1,9 +1,11 @@
 # Notes
 
 ## Open questions about the spec
-- **Where do the half meters of the highest safe level count from?** From the ground, so it's always
-  a level such as 5.0 or 5.5. It matters only if a file gives the tailwater a level such as 1.04 m:
-  the lowest that's tried is then 1.5 m. The alternative is 1.04, 1.54 and so on.
+- **May an export replace a file of saved designs?** The ticket replaces any file without a question,
+  but rule 5 outranks it, so such an export is refused. The alternative is to ask first.
+- **Should a name such as `=1+1` or `-2 m wall` be guarded in the export?** It's written as the
+  comparison shows it, so a spreadsheet may take it for a formula. The alternative is to put a `'`
+  before it, which some spreadsheets then show.
 
 ## Rules that must always hold
 1. No water crosses a sealed wall, even one that is a single cell thick or runs on a slant.
@@ -13,6 +15,8 @@
 5. A design that I saved is never lost or changed unless I say so.
 6. A design is called safe only when its results are final and all three checks are safe.
 7. With the reservoir at the highest safe level the verdict is safe, and at every half meter above it isn't.
+8. The export has every row of the comparison, with the same verdicts and figures that the comparison shows.
+9. The program says "Exported" only when the whole file has been written.
 
 ## Other rules
 - The stated tolerance is 0.01%, and the screen states it.
@@ -28,6 +32,7 @@
 - Of the places within 0.01% of the least heave factor, the leftmost is named, and then the shallowest. The push and what's held down are that place's.
 - If the uplift leaves out any of the base, sliding has no reading, even with no thrust.
 - A factor that misses a hundredth only by rounding (one part in 10¹²) is on it.
+- The highest safe level's half meters count from the ground, so with the tailwater at 1.04 m the lowest that's tried is 1.5 m.
 - The board always shows the verdict, whole even at 60 columns, and plainer to see than the exit gradient's word. The hints beside it are left out as far as it needs their room.
 - The depth scale has four columns to itself, however narrow the terminal.
 - The page of working takes the keys while it's open. Esc and q close it too.
@@ -41,5 +46,8 @@
 - Designs within the tolerance of each other share the mark for best, and so does every ">100". An uplift that leaves out some of the base gets no mark, nor does a factor with no reading or a safe level of "none".
 - At 80 columns the comparison shows 16 characters of a long name.
 - The comparison warns whenever its designs' water levels differ, even by the centimeter that a file can give.
+- The export has the rows that the comparison has at that moment, even if another run has since changed the file of designs. Results that aren't final have an empty verdict, and "not final" for each figure.
+- The export's name may lead out of the starting folder, by `..`, a full path or a link. `~` isn't expanded. The question starts empty each time, and clears the last message.
+- An export never goes to this run's file of designs, by any name, even before that exists. Nor does it replace another file that holds saved designs, a damaged one that still looks as if it does, or a file that can't be read to find out.
 - Opening a design, or starting a new one, is a change that can be undone. So it doesn't ask first, and q asks only about the design that's on the board.
 - A terminal with only 16 colors is drawn with none, since the soils are then told apart by their patterns.
