@@ -2,5 +2,7 @@ stet 55 sha384:26ddffcae810c9e652173bd82c143449b901fbec22662ef3d37be99e9c436ea6b
 
 // All that this program may access. If its code needs more, stet check says what to add.
 limits src/main.stet
-  may edit args, seepage.json
-  only src/shelf_file may use files
+  // An export goes to any file whose name the user types.
+  may edit anything
+  only src/shelf_file, src/export_file may use files
+  only src/export_file may use system.any_path, file_details.resolve_link

@@ -4,7 +4,7 @@ import ./design { Design }
 import ./shelf { Shelf }
 
 // The screen is frozen while this run waits for another to finish its save.
-const time_to_wait = 5s
+pub const time_to_wait = 5s
 
 // A missing file is an empty shelf.
 pub fn load(path: Path) -> Shelf {

@@ -1,0 +1,33 @@
+// The file that the comparison is exported to.
+import file_details { resolve_link }
+import io
+import system
+import ./shelf { Shelf }
+import ./shelf_file
+
+// The file is one of saved designs, which an export would destroy.
+pub data HoldsDesigns {}
+
+// Replaces the file whole, or fails. `name` is what the user typed, and may lead anywhere.
+pub fn write(name: Str, contents: Str, shelf_path: Path) {
+  path = system.any_path(system.decode_file_name(name.bytes))
+
+  // This run's own file may be missing or empty now, but it's where the next design is saved.
+  // `is_within` wouldn't follow a link to a file that's missing.
+  if io.is_within(resolve_link(path), resolve_link(shelf_path)) { fail HoldsDesigns {} }
+
+  // An update takes turns with other runs' saves, so none can come between the look and the write.
+  io.update(path, wait: shelf_file.time_to_wait, had => {
+    if had is some(source) and holds_designs(source) { fail HoldsDesigns {} }
+    copy contents.bytes
+  })
+}
+
+// Designs in a damaged file count too, since it can be mended by hand.
+fn holds_designs(source: [u8]) -> Bool {
+  saved = Shelf.from_json(source) catch _ {
+    return source.trim_start().starts_with("\{") and source.contains(`"reservoir_cm"`)
+  }
+
+  not saved.designs.is_empty()
+}

@@ -1,0 +1,110 @@
+import file_details
+import sim
+import system { FakeDisk }
+import tasks
+import ./design { Design }
+
+with Fs, Disk, FileInfo, FileControl = FakeDisk.new()
+
+const own: Path = "designs.json"
+const other: Path = "other.json"
+const sand = Design.on(:sand)
+
+fn try_to_write(name: Str, contents: Str) -> Bool {
+  write(name, contents, own) catch _ { return false }
+  true
+}
+
+fn try_to_save(path: Path) -> Bool {
+  _ = shelf_file.set(path, "a", sand, none) catch _ { return false }
+  true
+}
+
+test "a name is used as typed, from the working folder" {
+  io.make_folders("reports")
+  (name, place) = each(
+    ("toe wall", "/here/toe wall"),
+    ("./é.csv", "/here/é.csv"),
+    ("designs.json.csv", "/here/designs.json.csv"),
+    ("reports/designs.json", "/here/reports/designs.json"),
+    ("../a.csv", "/a.csv"),
+    ("/tmp/a.csv", "/tmp/a.csv"),
+  )
+
+  write(name, "new", own)
+  expect io.read_text(system.any_path(place)) == "new"
+}
+
+test "a file that holds no design is replaced whole" {
+  Fs.files["a.csv"] = copy each(
+    "",
+    "a longer export",
+    `design,"a ""reservoir_cm"" b"`,
+    `{"designs": []}`,
+    `{"notes": 1}`,
+  ).bytes
+
+  write("a.csv", "new", own)
+  expect Fs.files["a.csv"] == "new" and io.list_names(".") == ["a.csv"]
+}
+
+test "no folder is made, and none is replaced" {
+  expect write("reports/a.csv", "new", own) fails io.Error { reason: :missing, .. }
+  expect write("reports/", "new", own) fails io.Error { .. }
+  expect write(".", "new", own) fails io.Error { reason: :invalid, .. }
+  expect io.list_names(".").is_empty()
+
+  io.make_folders("reports")
+  expect write("reports", "new", own) fails io.Error { reason: :is_folder, .. }
+}
+
+test "a full disk leaves the last export" {
+  write("a.csv", "old", own)
+  Fs.free_bytes = 2
+  expect write("a.csv", "a longer export", own) fails io.Error { reason: :full, .. }
+  expect Fs.files["a.csv"] == "old" and io.list_names(".") == ["a.csv"]
+}
+
+test "this run's file of designs is refused by any name, whatever it holds" {
+  io.make_folders("reports")
+  file_details.make_symlink(own, "link")
+  had = each(none, some(Shelf.new().to_json()), some("notes"))
+  if had is some(text) { io.save(own, text) }
+
+  name =
+    each("designs.json", "./designs.json", "reports/../designs.json", "/here/designs.json", "link")
+  expect write(name, "new", own) fails HoldsDesigns {}
+  expect write(name, "new", "link") fails HoldsDesigns {}
+  expect Fs.files.get("designs.json")?.utf8() == had
+}
+
+test "another file of designs is refused, even if it's damaged" {
+  expect try_to_save(other)
+  good = io.read_text(other)
+  had = each(good, good.replace("800", "1001"), good[..good.size / 2])
+  io.save(other, had)
+  expect write("other.json", "new", own) fails HoldsDesigns {}
+  expect io.read_text(other) == had
+}
+
+test "a design that another run saves at the same time is never exported over" {
+  (is_saved, is_written) =
+    simulate(() => tasks.all(() => try_to_save(other), () => try_to_write("other.json", "new")))
+  if is_saved { expect shelf_file.load(other).designs.get("a") == sand }
+  if is_written { expect Fs.files["other.json"] == "new" }
+}
+
+test "runs that export at the same time leave one whole file" {
+  exports: List<Text> = ["short", "a longer export"]
+  expect tasks.map(exports, contents => try_to_write("a.csv", contents)) == [true, true]
+  expect exports.has(io.read_text("a.csv"))
+}
+
+test "through a crash or a power cut the file is whole, and it's the new one if that was written" {
+  write("a.csv", "old", own)
+  is_written = simulate(() => sim.with_crashes(() => try_to_write("a.csv", "a longer export")))
+  Disk.restart(Sim.below(9))
+
+  kept = io.read_text("a.csv")
+  expect kept == "a longer export" or (kept == "old" and not is_written)
+}
