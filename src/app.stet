@@ -3,6 +3,8 @@ import io
 import unicode
 import ./design { Design }
 import ./editor { Action, Editor }
+import ./export
+import ./export_file
 import ./shelf { Shelf }
 import ./shelf_file
 import ./study { Study }
@@ -17,6 +19,7 @@ pub fn Entry.plan(self) -> read Design { @study.settled.plan }
 // What a dialog is asking or showing.
 pub type Question =
   | name_to_save
+  | name_to_export
   | replace(Frozen<Design>)  // this design, which has the name that was typed
   | delete(Entry)
   | help
@@ -156,4 +159,29 @@ pub fn App.delete(edit self, path: Path, entry: Entry) {
 
   @saved = entries_of(latest)
   @notice = "Deleted {entry.name}."
+}
+
+// The last export's message is cleared, so that it can't be taken for this one's.
+pub fn App.ask_where_to_export(edit self) {
+  @notice.clear()
+  @typed_name.clear()
+  @question = :name_to_export
+}
+
+// It doesn't read the designs again, since the export has to match what's on the screen.
+pub fn App.export(edit self, shelf_path: Path) {
+  @question = none
+  typed = unicode.trim(@typed_name)
+  name = if typed.is_empty() { export_file.default_name } else { typed }
+  entries = @compared()
+  export_file.write(name, export.to_csv(entries), shelf_path) catch e {
+    @notice = match e {
+      export_file.HoldsDesigns(_) => "Not exported: that file is for saved designs ({name})"
+      io.Error(problem) => "Not exported: {wording.file_error(problem)}"
+    }
+
+    return
+  }
+
+  @notice = "Exported {entries.size} {if entries.size == 1 { "row" } else { "rows" }} to {name}."
 }

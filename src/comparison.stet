@@ -46,6 +46,7 @@ pub fn show(edit state: App, path: Path) {
   if ui.is_pressed(:char('j')) { state.selected = min(state.selected + 1, entries.size - 1) }
   if ui.is_pressed(:char('k')) { state.selected = max(state.selected - 1, 0) }
   if ui.is_pressed(:char('f')) { state.is_comparing_safety = not state.is_comparing_safety }
+  if ui.is_pressed(:char('e')) { state.ask_where_to_export() }
   if ui.is_pressed(:enter) { state.open(path, chosen.plan()) }
   if state.selected > 0 and ui.is_pressed(:char('d')) { state.question = :delete(chosen) }
   if ui.is_pressed(:escape) or ui.is_pressed(:char('c')) { state.stop_comparing() }

@@ -1,3 +1,4 @@
+import io
 import system { FakeDisk }
 import extra/tui { Frame }
 import ./design { Design, Level }
@@ -124,6 +125,23 @@ test "each row shows its verdict, and f swaps the figures for the checks and bac
   ]
 
   expect lines_after(edit state, "f") == before and lines_after(edit state, "fcc") == before
+}
+
+test "each line of an export reads as its row does, on both sides of f" (seed: u64) {
+  var state = app_with(List.filled_by(4, row => engineered(seed +% u64(row))))
+  (flows, safety) = (lines_after(edit state, "c"), lines_after(edit state, "f"))
+  _ = lines_after(edit state, if seed % 2 == 0 { "e\r" } else { "fe\r" })
+
+  text = io.read_text("comparison.csv")
+  expect text.lines().size == 5
+  for row, line in text.lines()[1..] {
+    fields = line.split(',').list()
+    leading = "{fields[0]} {fields[1]}/{fields[2]} {fields[3]}"
+    for (screen, figures) in [(flows, fields[4..8]), (safety, fields[8..])] {
+      shown = screen[2 + row].replace("*", "")
+      expect shown.words().list().join(" ") == "{leading} {figures.join(" ")}"
+    }
+  }
 }
 
 test "a long name keeps 16 characters, and no figure is cut" {

@@ -1,6 +1,7 @@
 // The questions that are asked in a box over the screen.
 import extra/term_ui as ui
 import ./app { App }
+import ./export_file
 import ./help
 import ./shelf_file
 import ./working
@@ -17,14 +18,12 @@ pub fn show(edit state: App, path: Path) {
 
   question = state.question else return
   match question {
-    :name_to_save => ui.dialog("name", "Save the design as", () => {
-      if ui.text_input("name", edit state.typed_name, placeholder: state.suggested_name()) {
-        state.save(path, none)
-      }
-
-      if ui.is_pressed(:escape, help: "cancel") { state.question = none }
-      ui.key_help()
-    })
+    :name_to_save => if ask_name(edit state, "Save the design as", state.suggested_name()) {
+      state.save(path, none)
+    }
+    :name_to_export => if ask_name(edit state, "Export to the file", export_file.default_name) {
+      state.export(path)
+    }
     :replace(had) => if confirm(
       edit state,
       "Replace",
@@ -41,6 +40,18 @@ pub fn show(edit state: App, path: Path) {
     }
     :quit => if confirm(edit state, "Quit", "This design isn't saved.") { ui.quit() }
   }
+}
+
+// Returns true when the user presses Enter. Esc closes the dialog.
+fn ask_name(edit state: App, title: Str, placeholder: Str) -> Bool {
+  var is_entered = false
+  ui.dialog("name", title, () => {
+    is_entered = ui.text_input("name", edit state.typed_name, placeholder: placeholder)
+    if ui.is_pressed(:escape, help: "cancel") { state.question = none }
+    ui.key_help()
+  })
+
+  is_entered
 }
 
 // Returns true when the user says yes. Either answer closes the dialog.

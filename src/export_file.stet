@@ -5,6 +5,8 @@ import system
 import ./shelf { Shelf }
 import ./shelf_file
 
+pub const default_name = "comparison.csv"
+
 // The file is one of saved designs, which an export would destroy.
 pub data HoldsDesigns {}
 

@@ -7,13 +7,15 @@ import screen_io { ScreenIo }
 import terminal
 import extra/term_ui as ui
 import ./app { App }
+import ./export_file
 import ./shelf
 import ./shelf_file
 import ./view
 
-// The only way to change a file is through the view, whose claim says when it may.
-claim never uses files except [files.read, shelf_file.set]
+// The only way to change a file is through the view, whose claim says when it may, or by an export.
+claim never uses files except [files.read, shelf_file.set, export_file.write]
 claim never uses shelf_file.set except [view.show]
+claim never uses export_file.write except [App.export]
 
 // Shows the water that creeps under a dam. Designs are saved in FILE, or else in seepage.json.
 data Options { file: cli.File? }

@@ -428,7 +428,7 @@ test "the pen is lifted when a design is opened, so moving doesn't draw on it" {
   expect screen_after("pnj") == screen_after("nj")
 }
 
-const every_key = "hjklHJKL123456 xpbr+-[]<>uUnvfscd?qy\r\x1b\t"
+const every_key = "hjklHJKL123456 xpbr+-[]<>uUnvfscde?qy\r\x1b\t"
 
 test "no keys make it panic, or drop a saved design without a yes" (choices: List<u8>) {
   set_time_limit(120s)
