@@ -1,6 +1,6 @@
 # Seepage Under the Dam
 
-A full-screen terminal program for trainee engineers. Paint a dam's soils, walls and drains, set the water on both sides, and watch the flow lines shift with every key. A verdict says whether the design will stand. Save designs, and compare them by leakage, uplift, exit gradient and safety.
+A full-screen terminal program for trainee engineers. Paint a dam's soils, walls and drains, set the water on both sides, and watch the flow lines shift with every key. A verdict says whether the design will stand. Save designs, and compare them by leakage, uplift, exit gradient and safety. Export the comparison for a spreadsheet.
 
     stet build
     tmp/main              # saves designs in seepage.json
@@ -24,9 +24,19 @@ It needs a terminal with Unicode. The picture fits 80 by 24, grows from 156 by 4
 | `v` | Color the ground by its soil, or by its head. |
 | `f` | Open or close the working for the verdict. In the comparison, swap the four figures for heave, sliding and the highest safe level. |
 | `s`, `c` | Save. Compare, open and delete saved designs. |
+| `e` | In the comparison, export it to a CSV file. |
 | `?`, `q` | Help, which also explains the picture. Quit. |
 
 To try it, press `s` and Enter to save the first design. Type `pJJp` to drive a wall 14 m down at the toe, and then `c`. The leakage has fallen from 23.5 to 14.6 m³ a day and the exit gradient from 0.471 to 0.092, but the uplift has risen from 678 to 1084 kN. The verdict has gone from marginal to safe, and `f` shows that the highest safe level has risen from 5.5 to 9.5 m.
+
+## Exporting
+In the comparison, `e` asks for a file's name. Enter writes it, and Esc cancels. The name is used as typed, less the spaces at its ends, from the folder where the program was started. With none typed it's `comparison.csv`. No folder is made. A file that's already there is replaced without a question, but a file of saved designs is refused. Exporting doesn't save the design.
+
+The file is UTF-8, and has a line for each row of the comparison, with all seven figures as they read there. A name that has a comma, a double quote or a line break goes in quotes. After the example above, it holds:
+
+    design,reservoir_m,tailwater_m,verdict,leakage_m3_day_m,uplift_kn_m,exit_gradient,drain_gradient,heave,sliding,highest_safe_level_m
+    (being drawn),8.0,1.0,safe,14.6,1084,0.092,none,7.06,2.48,9.5
+    design 1,8.0,1.0,marginal,23.5,678,0.471,none,3.11,3.00,5.5
 
 ## The model
 The ground is 76 m long and 24 m deep, in cells 1 m wide and 2 m deep, under a sealed dam 10 m high. It's saturated, and the flow is steady and follows Darcy's law. Gravel, sand, silt and clay have permeabilities of 10⁻³, 10⁻⁴, 10⁻⁶ and 10⁻⁸ m/s. Figures are for one meter of the dam's length.
@@ -57,7 +67,7 @@ The highest safe level is the highest reservoir, in whole half meters from the t
 - A factor is judged safe from 1.5, marginal from 1, and failing from 0 to 1. The proof leaves out the 10⁻¹¹ just under each limit, where rounding is allowed for. Working out heave and sliding, and printing a factor, are only tested.
 - A design is called safe exactly when its results are final and all three checks are safe. Results that aren't final have no verdict, factors or safe level. Any other verdict is the worst that a check earned, and names just the checks that earned it. That boiling counts as failing and no reading as unknown, and showing the verdict, are only tested.
 - With the reservoir at the highest safe level the verdict is safe, and at every half meter above it isn't. If there's none, no half meter from the tailwater's level up is safe. Showing the level is only tested.
-- Saving to the list of designs, or deleting from it, loses or changes no design but the one that was given up. One is given up only after `y` is pressed at a question, and the question to replace or delete gives up just the design that it was asked about. Nothing else in the program changes a file. The questions' words, and reading and writing the file, are only tested.
+- Saving to the list of designs, or deleting from it, loses or changes no design but the one that was given up. One is given up only after `y` is pressed at a question, and the question to replace or delete gives up just the design that it was asked about. Nothing else in the program changes a file, but for an export. The questions' words, and reading and writing the file, are only tested.
 
 The proofs are about calls that return. That the solver never panics and that every line ends are only tested.
 

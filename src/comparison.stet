@@ -37,6 +37,7 @@ pub fn show(edit state: App, path: Path) {
     ("↑↓", "select"),
     ("Enter", "open"),
     ("d", "delete"),
+    ("e", "export"),
     ("f", other_measures),
     ("v", "view"),
     ("Esc", "back"),

@@ -11,10 +11,10 @@ const topics: List<(Text, Text)> = [
   ("r", "Paint a layer from end to end."),
   ("+ -  ] [", "Raise or lower the reservoir, and the tailwater."),
   ("< >", "Bring the dam's heel or toe to the cursor."),
-  ("u U  n", "Undo, redo. Start again on plain sand."),
+  ("u U  n  q", "Undo, redo. Start again on plain sand. Quit."),
   ("v", "Color the ground by its soil, or by its head."),
   ("f", "Show the working. In the comparison, swap the figures."),
-  ("s  c  q", "Save. Compare and open saved designs. Quit."),
+  ("s  c  e", "Save. Compare and open designs. In the comparison, export it."),
   ("verdict", "The worst of three checks: exit gradient, heave and sliding."),
   ("safe level", "The highest that the reservoir can be with a safe verdict."),
   ("⠉⠒⠤⣀", "Each line stands for an eighth of the leakage."),

@@ -420,6 +420,13 @@ test "the hints and the help tell of f, the verdict and the mark" {
   expect screen_after("?").contains(each("the working", "verdict", "safe level", "heave is worst"))
 }
 
+test "the help tells of e, and so do the comparison's hints, which are whole at 80 columns" {
+  (keys, other) = each(("c", "safety"), ("cf", "figures"))
+  expect screen_after(keys).lines()[23]
+    == "↑↓ select  Enter open  d delete  e export  f {other}  v view  Esc back  q quit"
+  expect screen_after("?").contains("In the comparison, export it.")
+}
+
 test "n starts again on plain sand, and can be undone" {
   expect screen_after("+n").contains("Uplift 883 kN/m") and screen_after("+nu") == screen_after("+")
 }
