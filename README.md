@@ -68,6 +68,7 @@ The highest safe level is the highest reservoir, in whole half meters from the t
 - A design is called safe exactly when its results are final and all three checks are safe. Results that aren't final have no verdict, factors or safe level. Any other verdict is the worst that a check earned, and names just the checks that earned it. That boiling counts as failing and no reading as unknown, and showing the verdict, are only tested.
 - With the reservoir at the highest safe level the verdict is safe, and at every half meter above it isn't. If there's none, no half meter from the tailwater's level up is safe. Showing the level is only tested.
 - Saving to the list of designs, or deleting from it, loses or changes no design but the one that was given up. One is given up only after `y` is pressed at a question, and the question to replace or delete gives up just the design that it was asked about. Nothing else in the program changes a file, but for an export. The questions' words, and reading and writing the file, are only tested.
+- An export has one line for each row of the comparison, in order, with eleven fields and the whole name. It calls a design safe exactly when its verdict is. The message begins "Exported" exactly when the call that writes the file has succeeded. Exporting changes neither the design, the program's list of saved ones nor the row that's selected. That the other fields read as they do on the screen, and that the file then holds all of the text, are only tested.
 
 The proofs are about calls that return. That the solver never panics and that every line ends are only tested.
 
@@ -78,3 +79,4 @@ The proofs are about calls that return. That the solver never panics and that ev
 - Random designs are read back off the screen, from a terminal that scrolls to one where a cell takes four characters each way. The ground, lines, arrows, bars and heave mark are where they should be, as are the waters and the scale.
 - The comparison gives each row its own verdict and figures, marks the best, and pictures the row that's selected. It warns whenever the levels differ. The keys and undo do what they say.
 - Saved designs survive crashes, power cuts and other runs that save to the same file. `q` asks before it drops a design that the file no longer holds. A file from an earlier version still means the same designs.
+- An export is written whole or not at all, through a full disk, a crash, a power cut or another run's export. It never replaces a file of saved designs, even one that another run saves to at that moment.

@@ -170,6 +170,13 @@ pub fn App.ask_where_to_export(edit self) {
 
 // It doesn't read the designs again, since the export has to match what's on the screen.
 pub fn App.export(edit self, shelf_path: Path) {
+  // What's written is the whole comparison, and it says "Exported" just when that succeeded.
+  claim before export_file.write(_, contents, _) { contents == export.to_csv(old @compared()) }
+  claim @notice.starts_with("Exported") == (export_file.write returned _)
+
+  // Exporting isn't saving, and leaves the comparison as it was.
+  claim identical(self, App { ..old self, question: none, notice: @notice })
+
   @question = none
   typed = unicode.trim(@typed_name)
   name = if typed.is_empty() { export_file.default_name } else { typed }

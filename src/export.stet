@@ -21,13 +21,23 @@ const header: List<Text> = [
 
 // Each field has to read as it does on the screen, so none gets a mark to say that it's no formula.
 pub fn to_csv(entries: [Entry]) -> Text {
+  // After the header, each row has one line, in order.
+  claim result.bytes == line_of(header) + entries.flat_map(entry => line_of(fields_of(entry)))
+
   var text = ""
   csv.add_exact_row(edit text, header, ',', :lf)
   for entry in entries { csv.add_exact_row(edit text, fields_of(entry), ',', :lf) }
   text
 }
 
+spec fn line_of(fields: [Text]) -> [u8] { csv.format_row(fields, fields.size, ',') + "\n" }
+
 fn fields_of(entry: Entry) -> List<Text> {
+  claim result.size == 11 and result[0] == entry.name
+
+  // A design is exported as safe just when its verdict is.
+  claim (result[3] == "safe") == (verdict.of(entry.study.results)?.grade == :safe)
+
   found = entry.study.results
   leading: List<Text> = [
     entry.name,

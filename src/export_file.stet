@@ -12,6 +12,8 @@ pub data HoldsDesigns {}
 
 // Replaces the file whole, or fails. `name` is what the user typed, and may lead anywhere.
 pub fn write(name: Str, contents: Str, shelf_path: Path) {
+  claim if succeeds { io.update returned _ }
+
   path = system.any_path(system.decode_file_name(name.bytes))
 
   // This run's own file may be missing or empty now, but it's where the next design is saved.
