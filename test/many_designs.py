@@ -1,6 +1,6 @@
 #!/usr/bin/env python3
 """Runs the built program on a large terminal with 1,000 saved designs, and a burst of drawing."""
-import fcntl, json, os, pty, random, select, struct, termios, time
+import csv, fcntl, json, os, pty, random, select, struct, termios, time
 
 dice = random.Random(1)
 
@@ -17,10 +17,12 @@ designs = [
 with open("many.json", "w") as file:
     json.dump({"designs": designs}, file)
 
+os.mkdir("work")
 pid, terminal = pty.fork()
 if pid == 0:
+    os.chdir("work")
     fcntl.ioctl(0, termios.TIOCSWINSZ, struct.pack("HHHH", 60, 240, 0, 0))
-    os.execve(os.environ["PROGRAM"], ["seepage", "many.json"], {"TERM": "xterm-256color"})
+    os.execve(os.environ["PROGRAM"], ["seepage", "../many.json"], {"TERM": "xterm-256color"})
 
 
 def press(keys, expected):
@@ -40,6 +42,12 @@ press("fc", "trial 8")
 press("f", "factors of safety")
 press("\x1b[F", "last")
 press("kdy", "Deleted trial 999.")
+
+# The built program's limits have to let a name lead out of the folder that it started in.
+for name, message in [("../all.csv", "Exported 1001 rows"), ("../many.json", "for saved designs")]:
+    press("e", "comparison.csv")  # This clears the last message, so the next is sent whole.
+    press(f"{name}\r", message)
+
 os.write(terminal, b"q")
 
 # It can't end while the terminal's buffer is full. Linux reports the end of the output as an error.
@@ -54,3 +62,8 @@ assert status == 0
 with open("many.json") as file:
     saved = json.load(file)["designs"]
 assert saved[:999] == designs[:999] and [design["name"] for design in saved[999:]] == ["last"]
+
+with open("all.csv", newline="") as file:
+    rows = list(csv.reader(file))
+assert [row[0] for row in rows] == ["design", "(being drawn)"] + [design["name"] for design in saved]
+assert all(len(row) == 11 and all(row) for row in rows)
