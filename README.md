@@ -57,20 +57,35 @@ The verdict is the first of fails, unknown (sliding has no reading), marginal an
 The highest safe level is the highest reservoir, in whole half meters from the tailwater's level to 10 m, at which the verdict would be safe with all else as it is. It may be "none". It says nothing about a reservoir that's below the tailwater.
 
 ## What's proved
-- No water flows into or out of a wall's cell. Ground that walls seal from one water, even with one cell on a slant, reads the other water's level or nothing, and no water moves in it. That the heads around a wall with a gap are right is only tested.
-- No flow line enters a wall or ground that has no reading, jumps a wall or slips between two corners. That there are lines at all, and where they run, is only tested.
-- Ground that walls cut off from all water has no reading. Ground that any water gets to has one.
-- At any size, the picture draws each wall as a wall, with no line or arrow on it, and crosses out soil exactly when it has no reading. The cursor, the scale and the dialogs are drawn on top, and aren't covered. That every cell is drawn, and where the picture sits on the screen, are only tested.
-- The heads, lines and figures that are kept with a design are the ones worked out from that design. That the screen shows those of the right design is only tested.
-- A design has figures exactly when its inflow and outflow agree within 0.01%, and its leakage is that outflow. The agreement is checked after every change. Adding up the two flows, and saying FINAL or NOT FINAL on the screen, are only tested.
-- An exit gradient is judged safe up to 1/3, boiling from 1, and marginal between them. The proof leaves out the 10⁻¹¹ just inside each end of marginal, where rounding is allowed for. Working out the gradient, and showing its word, are only tested.
-- A factor is judged safe from 1.5, marginal from 1, and failing from 0 to 1. The proof leaves out the 10⁻¹¹ just under each limit, where rounding is allowed for. Working out heave and sliding, and printing a factor, are only tested.
-- A design is called safe exactly when its results are final and all three checks are safe. Results that aren't final have no verdict, factors or safe level. Any other verdict is the worst that a check earned, and names just the checks that earned it. That boiling counts as failing and no reading as unknown, and showing the verdict, are only tested.
-- With the reservoir at the highest safe level the verdict is safe, and at every half meter above it isn't. If there's none, no half meter from the tailwater's level up is safe. Showing the level is only tested.
-- Saving to the list of designs, or deleting from it, loses or changes no design but the one that was given up. One is given up only after `y` is pressed at a question, and the question to replace or delete gives up just the design that it was asked about. Nothing else in the program changes a file, but for an export. The questions' words, and reading and writing the file, are only tested.
-- An export has one line for each row of the comparison, in order, with eleven fields and the whole name. It calls a design safe exactly when its verdict is. The message begins "Exported" exactly when the call that writes the file has succeeded. Exporting changes neither the design, the program's list of saved ones nor the row that's selected. That the other fields read as they do on the screen, and that the file then holds all of the text, are only tested.
+The water:
+- No water flows into or out of a wall.
+- Where walls seal ground from one of the two waters, no water moves in it, and any reading that it has is the other water's level. That holds even for a wall one cell thick that runs on a slant.
+- Ground that walls cut off from all water has no reading. All other ground has one.
+- No flow line enters a wall or ground that has no reading, jumps a wall or slips between two corners.
+- A design's heads, lines and figures are worked out from that design, and never left over from another.
+- A design has figures exactly when its inflow and outflow agree within 0.01%, which is checked after every change. Its leakage is that outflow.
+- At any size, the picture draws a wall as a wall, with no line or arrow on it, and crosses out soil exactly when it has no reading. The cursor, the scale and the dialogs may hide part of the picture.
 
-The proofs are about calls that return. That the solver never panics and that every line ends are only tested.
+The verdict:
+- An exit gradient is safe up to 1/3, boiling from 1, and marginal between them.
+- A factor for heave or sliding is safe from 1.5, marginal from 1, and failing from 0 to just under 1.
+- A design is called safe exactly when its results are final and all three checks are safe. Results that aren't final have no verdict, factors or safe level.
+- Any other verdict is the worst that a check earned, and names just the checks that earned it. That boiling counts as failing, and no reading as unknown, is only tested.
+- With the reservoir at the highest safe level the verdict is safe, and at every half meter above it isn't. If that level is "none", no half meter from the tailwater's level up is safe.
+
+Saving and exporting:
+- Saving or deleting loses or changes no saved design, except the one that you were asked about and pressed `y` for.
+- Only saving, deleting and exporting change a file. That an export leaves files of saved designs alone isn't proved.
+- An export has one line for each row of the comparison, in order, with eleven fields and the whole name. It says "safe" for just the designs whose verdict is safe. That its other verdicts and its figures match the screen is only tested.
+- The program says "Exported" exactly when it's told that writing the file succeeded.
+- Exporting doesn't change the design that's being drawn, the comparison's rows or which one is selected.
+
+The proofs leave these to the tests:
+- **The numbers.** The proofs say how a number is judged, and not that it's right. That goes for the heads where water moves, the inflow and outflow, and every figure. Nor do they say that there are any flow lines, or where those run.
+- **The screen.** Apart from the rule about the picture, nothing on it is proved: that it shows the right design, its figures, its verdict and FINAL or NOT FINAL, that a question names the right design, or that every cell is drawn, and in the right place.
+- **The files.** The proofs cover the list of designs and the export's text. They don't cover reading those from the disk, or writing them whole and to the right file.
+- **Rounding.** A gradient or a factor that misses a limit by less than 10⁻¹¹ may be judged as if it were on it.
+- **Crashes and hangs.** The rules hold whenever the program finishes a step, but it isn't proved that it always does.
 
 ## What's only tested
 - The heads, leakage, uplift and both gradients are right. They're tested against a plain statement of Darcy's law, on random designs with mixed soils, slabs, drains and the water running either way, and against textbook answers.
@@ -79,4 +94,4 @@ The proofs are about calls that return. That the solver never panics and that ev
 - Random designs are read back off the screen, from a terminal that scrolls to one where a cell takes four characters each way. The ground, lines, arrows, bars and heave mark are where they should be, as are the waters and the scale.
 - The comparison gives each row its own verdict and figures, marks the best, and pictures the row that's selected. It warns whenever the levels differ. The keys and undo do what they say.
 - Saved designs survive crashes, power cuts and other runs that save to the same file. `q` asks before it drops a design that the file no longer holds. A file from an earlier version still means the same designs.
-- An export is written whole or not at all, through a full disk, a crash, a power cut or another run's export. It never replaces a file of saved designs, even one that another run saves to at that moment.
+- An export is written whole or not at all, through a full disk, a crash, a power cut or another run's export. It doesn't replace an undamaged file of saved designs, even one that another run saves to at that moment. Some damaged ones are replaced, which is a bug that REVIEWS.md describes.
