@@ -100,6 +100,35 @@ test "an export to the file of designs is refused, and the program carries on" {
   expect shelf_file.load(path).designs.keys() == ["a"]
 }
 
+test "a damaged copy of the designs, or a file of notes, is left as it is" {
+  _ = screen_after("pJJps\r")
+  good = io.read(path)
+  io.remove(path)
+
+  (name, had) = each(
+    ("old.json", concat(["// toe wall trials\n", good])),
+    ("old.json", concat(["<<<<<<< HEAD\n", good])),
+    ("old.json", concat([[0xff, 0xfe], good.flat_map(byte => [byte, 0])])),  // UTF-16
+    ("old.json", copy good[1..]),
+    ("old.json", copy good[good.size / 2..]),
+    ("notes.txt", copy "ask about the clay".bytes),
+  )
+
+  Fs.files[name] = had
+  screen = screen_after("ce{name}\r")
+  expect Fs.files[name] == had
+  expect screen.lines().has("Not exported: that file isn't an earlier export ({name})")
+}
+
+test "an empty file is replaced without a question, and so is the export that it then holds" {
+  io.save("comparison.csv", "")
+  var state = App {}
+  expect state.press("ce\r").lines().has("Exported 1 row to comparison.csv.")
+  expect state.press("\x1bs\rpJJpce\r").lines().has("Exported 2 rows to comparison.csv.")
+  expect exported()
+    == ["(being drawn),8.0,1.0,safe,14.6,1084,0.092,none,7.06,2.48,9.5", "design 1,{sample}"]
+}
+
 test "the export has the rows that are shown, whatever another run has done since" {
   var state = App {}
   _ = state.press("sa\rc")
