@@ -21,10 +21,21 @@ pub fn write(name: Str, contents: Str, shelf_path: Path) {
   if io.is_within(resolve_link(path), resolve_link(shelf_path)) { fail HoldsDesigns {} }
 
   // An update takes turns with other runs' saves, so none can come between the look and the write.
-  io.update(path, wait: shelf_file.time_to_wait, had => {
-    if had is some(source) and holds_designs(source) { fail HoldsDesigns {} }
-    copy contents.bytes
-  })
+  io.update(path, wait: shelf_file.time_to_wait, had => replacement(had, contents))
+}
+
+// What to put in place of a file's bytes, which are none if it's missing.
+fn replacement(had: [u8]?, contents: Str) -> List<u8> {
+  // Nothing is replaced but an empty file, or one that begins with the export's headings.
+  claim if succeeds and had is some(source) and not source.is_empty() {
+    source.starts_with(
+      "design,reservoir_m,tailwater_m,verdict,leakage_m3_day_m,uplift_kn_m,"
+        + "exit_gradient,drain_gradient,heave,sliding,highest_safe_level_m"
+    )
+  }
+
+  if had is some(source) and holds_designs(source) { fail HoldsDesigns {} }
+  copy contents.bytes
 }
 
 // Designs in a damaged file count too, since it can be mended by hand.

@@ -10,6 +10,9 @@ const own: Path = "designs.json"
 const other: Path = "other.json"
 const sand = Design.on(:sand)
 
+const first_line = "design,reservoir_m,tailwater_m,verdict,leakage_m3_day_m,uplift_kn_m,"
+  + "exit_gradient,drain_gradient,heave,sliding,highest_safe_level_m"
+
 fn try_to_write(name: Str, contents: Str) -> Bool {
   write(name, contents, own) catch _ { return false }
   true
@@ -46,6 +49,27 @@ test "a file that holds no design is replaced whole" {
 
   write("a.csv", "new", own)
   expect Fs.files["a.csv"] == "new" and io.list_names(".") == ["a.csv"]
+}
+
+// Puts bytes in place of a stretch of a file. Either may be empty.
+data Splice { at: u8, removed: u8, added: List<u8> }
+
+fn Splice.applied_to(self, source: [u8]) -> List<u8> {
+  from = @at % (source.size + 1)
+  concat([source[..from], @added, source[min(from + @removed, source.size)..]])
+}
+
+test "however a file was edited, it's replaced just if it's empty or the headings are its first line" (
+  splice: Splice,
+) {
+  expect try_to_save(other)
+  original = each("", first_line, "{first_line}\na,1\n", "{first_line}\r\n", io.read_text(other))
+  had = splice.applied_to(original)
+  Fs.files["a.csv"] = had
+
+  may_go = had.is_empty() or had.cut('\n').0.cut('\r').0 == first_line
+  expect try_to_write("a.csv", "new") == may_go
+  expect Fs.files["a.csv"] == if may_go { copy "new".bytes } else { had }
 }
 
 test "no folder is made, and none is replaced" {
