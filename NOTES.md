@@ -1,11 +1,9 @@
 # Notes
 
 ## Open questions about the spec
-- **May an export replace a file of saved designs?** The ticket replaces any file without a question,
-  but rule 5 outranks it, so such an export is refused. The alternative is to ask first.
-- **Should a name such as `=1+1` or `-2 m wall` be guarded in the export?** It's written as the
-  comparison shows it, so a spreadsheet may take it for a formula. The alternative is to put a `'`
-  before it, which some spreadsheets then show.
+- **May an export replace an earlier one whose first line has been changed a little?** One with a
+  column added after `highest_safe_level_m`, or a byte-order mark before `design`, is refused, since
+  those aren't exactly the export's headings. The alternative is to replace it, and lose what was added.
 
 ## Rules that must always hold
 1. No water crosses a sealed wall, even one that is a single cell thick or runs on a slant.
@@ -17,6 +15,7 @@
 7. With the reservoir at the highest safe level the verdict is safe, and at every half meter above it isn't.
 8. The export has every row of the comparison, with the same verdicts and figures that the comparison shows.
 9. The program says "Exported" only when the whole file has been written.
+10. An export never changes a file that's already there, unless it's empty or begins with the export's headings.
 
 ## Other rules
 - The stated tolerance is 0.01%, and the screen states it.
@@ -48,6 +47,6 @@
 - The comparison warns whenever its designs' water levels differ, even by the centimeter that a file can give.
 - The export has the rows that the comparison has at that moment, even if another run has since changed the file of designs. Results that aren't final have an empty verdict, and "not final" for each figure.
 - The export's name may lead out of the starting folder, by `..`, a full path or a link. `~` isn't expanded. The question starts empty each time, and clears the last message.
-- An export never goes to this run's file of designs, by any name, even before that exists. Nor does it replace another file that holds saved designs, a damaged one that still looks as if it does, or a file that can't be read to find out.
+- An export never goes to this run's file of designs, by any name, even before that exists. Nor does it replace a file that can't be read. The headings of an earlier export may end in LF, CR LF, CR or the end of the file.
 - Opening a design, or starting a new one, is a change that can be undone. So it doesn't ask first, and q asks only about the design that's on the board.
 - A terminal with only 16 colors is drawn with none, since the soils are then told apart by their patterns.

@@ -30,9 +30,11 @@ It needs a terminal with Unicode. The picture fits 80 by 24, grows from 156 by 4
 To try it, press `s` and Enter to save the first design. Type `pJJp` to drive a wall 14 m down at the toe, and then `c`. The leakage has fallen from 23.5 to 14.6 m³ a day and the exit gradient from 0.471 to 0.092, but the uplift has risen from 678 to 1084 kN. The verdict has gone from marginal to safe, and `f` shows that the highest safe level has risen from 5.5 to 9.5 m.
 
 ## Exporting
-In the comparison, `e` asks for a file's name. Enter writes it, and Esc cancels. The name is used as typed, less the spaces at its ends, from the folder where the program was started. With none typed it's `comparison.csv`. No folder is made. A file that's already there is replaced without a question, but a file of saved designs is refused. Exporting doesn't save the design.
+In the comparison, `e` asks for a file's name. Enter writes it, and Esc cancels. The name is used as typed, less the spaces at its ends, from the folder where the program was started. With none typed it's `comparison.csv`. No folder is made. Exporting doesn't save the design.
 
-The file is UTF-8, and has a line for each row of the comparison, with all seven figures as they read there. A name that has a comma, a double quote or a line break goes in quotes. After the example above, it holds:
+A file that's already there is replaced only if it's empty, or its first line is exactly the export's own headings, from `design` to `highest_safe_level_m`. No question is asked. Any other file is left as it is, and the comparison says "Not exported:" and why. This run's file of designs is always refused.
+
+The file is UTF-8, and has a line for each row of the comparison, with all seven figures as they read there. A name that has a comma, a double quote or a line break goes in quotes. A name such as `=1+1` or `-2 m wall` is exported as it is, so a spreadsheet may take it for a formula. After the example above, it holds:
 
     design,reservoir_m,tailwater_m,verdict,leakage_m3_day_m,uplift_kn_m,exit_gradient,drain_gradient,heave,sliding,highest_safe_level_m
     (being drawn),8.0,1.0,safe,14.6,1084,0.092,none,7.06,2.48,9.5
@@ -75,7 +77,8 @@ The verdict:
 
 Saving and exporting:
 - Saving or deleting loses or changes no saved design, except the one that you were asked about and pressed `y` for.
-- Only saving, deleting and exporting change a file. That an export leaves files of saved designs alone isn't proved.
+- Only saving, deleting and exporting change a file.
+- An export's check of a file that's already there passes only one that's empty or begins with the export's headings. That the check is made on the very file that's then replaced is only tested.
 - An export has one line for each row of the comparison, in order, with eleven fields and the whole name. It says "safe" for just the designs whose verdict is safe. That its other verdicts and its figures match the screen is only tested.
 - The program says "Exported" exactly when it's told that writing the file succeeded.
 - Exporting doesn't change the design that's being drawn, the comparison's rows or which one is selected.
@@ -94,4 +97,4 @@ The proofs leave these to the tests:
 - Random designs are read back off the screen, from a terminal that scrolls to one where a cell takes four characters each way. The ground, lines, arrows, bars and heave mark are where they should be, as are the waters and the scale.
 - The comparison gives each row its own verdict and figures, marks the best, and pictures the row that's selected. It warns whenever the levels differ. The keys and undo do what they say.
 - Saved designs survive crashes, power cuts and other runs that save to the same file. `q` asks before it drops a design that the file no longer holds. A file from an earlier version still means the same designs.
-- An export is written whole or not at all, through a full disk, a crash, a power cut or another run's export. It doesn't replace an undamaged file of saved designs, even one that another run saves to at that moment. Some damaged ones are replaced, which is a bug that REVIEWS.md describes.
+- An export is written whole or not at all, through a full disk, a crash, a power cut or another run's export. It replaces an empty file or an earlier export, and leaves any other as it is, even one that another run saves designs to at that moment. It never goes to this run's file of designs.

@@ -184,6 +184,7 @@ pub fn App.export(edit self, shelf_path: Path) {
   export_file.write(name, export.to_csv(entries), shelf_path) catch e {
     @notice = match e {
       export_file.HoldsDesigns(_) => "Not exported: that file is for saved designs ({name})"
+      export_file.NotAnExport(_) => "Not exported: that file isn't an earlier export ({name})"
       io.Error(problem) => "Not exported: {wording.file_error(problem)}"
     }
 

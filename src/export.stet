@@ -19,6 +19,14 @@ const header: List<Text> = [
   "highest_safe_level_m",
 ]
 
+const header_line: Text = header.join(",")
+
+// Whether a file's first line is the header. A spreadsheet may have changed how lines end.
+pub fn has_header(source: [u8]) -> Bool {
+  rest = source.strip_prefix(header_line) else return false
+  rest.is_empty() or rest[0] is '\n' | '\r'
+}
+
 // Each field has to read as it does on the screen, so none gets a mark to say that it's no formula.
 pub fn to_csv(entries: [Entry]) -> Text {
   // After the header, each row has one line, in order.

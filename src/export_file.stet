@@ -2,13 +2,16 @@
 import file_details { resolve_link }
 import io
 import system
-import ./shelf { Shelf }
+import ./export
 import ./shelf_file
 
 pub const default_name = "comparison.csv"
 
-// The file is one of saved designs, which an export would destroy.
+// The file is the one that this run saves its designs in.
 pub data HoldsDesigns {}
+
+// The file holds something else, which an export would destroy.
+pub data NotAnExport {}
 
 // Replaces the file whole, or fails. `name` is what the user typed, and may lead anywhere.
 pub fn write(name: Str, contents: Str, shelf_path: Path) {
@@ -34,15 +37,9 @@ fn replacement(had: [u8]?, contents: Str) -> List<u8> {
     )
   }
 
-  if had is some(source) and holds_designs(source) { fail HoldsDesigns {} }
-  copy contents.bytes
-}
-
-// Designs in a damaged file count too, since it can be mended by hand.
-fn holds_designs(source: [u8]) -> Bool {
-  saved = Shelf.from_json(source) catch _ {
-    return source.trim_start().starts_with("\{") and source.contains(`"reservoir_cm"`)
+  if had is some(source) and not source.is_empty() and not export.has_header(source) {
+    fail NotAnExport {}
   }
 
-  not saved.designs.is_empty()
+  copy contents.bytes
 }

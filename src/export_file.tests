@@ -3,6 +3,7 @@ import sim
 import system { FakeDisk }
 import tasks
 import ./design { Design }
+import ./shelf { Shelf }
 
 with Fs, Disk, FileInfo, FileControl = FakeDisk.new()
 
@@ -12,6 +13,9 @@ const sand = Design.on(:sand)
 
 const first_line = "design,reservoir_m,tailwater_m,verdict,leakage_m3_day_m,uplift_kn_m,"
   + "exit_gradient,drain_gradient,heave,sliding,highest_safe_level_m"
+
+const old_export: Text = "{first_line}\nold"
+const longer_export: Text = "{first_line}\na longer export"
 
 fn try_to_write(name: Str, contents: Str) -> Bool {
   write(name, contents, own) catch _ { return false }
@@ -38,17 +42,29 @@ test "a name is used as typed, from the working folder" {
   expect io.read_text(system.any_path(place)) == "new"
 }
 
-test "a file that holds no design is replaced whole" {
-  Fs.files["a.csv"] = copy each(
-    "",
+test "an empty file or an earlier export is replaced whole" {
+  io.save("a.csv", each("", first_line, longer_export, longer_export.replace("\n", "\r\n")))
+  write("a.csv", "new", own)
+  expect Fs.files["a.csv"] == "new" and io.list_names(".") == ["a.csv"]
+}
+
+test "any other file is left as it is, however much it's like one of those" {
+  had = each(
+    "\n",
     "a longer export",
     `design,"a ""reservoir_cm"" b"`,
     `{"designs": []}`,
     `{"notes": 1}`,
-  ).bytes
+    first_line.trim_suffix("m"),
+    first_line.upper_ascii(),
+    "{first_line},my notes\n",
+    " {old_export}",
+    "\u{feff}{old_export}",
+  )
 
-  write("a.csv", "new", own)
-  expect Fs.files["a.csv"] == "new" and io.list_names(".") == ["a.csv"]
+  io.save("a.csv", had)
+  expect write("a.csv", "new", own) fails NotAnExport {}
+  expect Fs.files["a.csv"] == had and io.list_names(".") == ["a.csv"]
 }
 
 // Puts bytes in place of a stretch of a file. Either may be empty.
@@ -83,16 +99,16 @@ test "no folder is made, and none is replaced" {
 }
 
 test "a full disk leaves the last export" {
-  write("a.csv", "old", own)
+  write("a.csv", old_export, own)
   Fs.free_bytes = 2
-  expect write("a.csv", "a longer export", own) fails io.Error { reason: :full, .. }
-  expect Fs.files["a.csv"] == "old" and io.list_names(".") == ["a.csv"]
+  expect write("a.csv", longer_export, own) fails io.Error { reason: :full, .. }
+  expect Fs.files["a.csv"] == old_export and io.list_names(".") == ["a.csv"]
 }
 
 test "this run's file of designs is refused by any name, whatever it holds" {
   io.make_folders("reports")
   file_details.make_symlink(own, "link")
-  had = each(none, some(Shelf.new().to_json()), some("notes"))
+  had = each(none, some(Shelf.new().to_json()), some("notes"), some(""), some(old_export))
   if had is some(text) { io.save(own, text) }
 
   name =
@@ -107,7 +123,7 @@ test "another file of designs is refused, even if it's damaged" {
   good = io.read_text(other)
   had = each(good, good.replace("800", "1001"), good[..good.size / 2])
   io.save(other, had)
-  expect write("other.json", "new", own) fails HoldsDesigns {}
+  expect write("other.json", "new", own) fails NotAnExport {}
   expect io.read_text(other) == had
 }
 
@@ -119,16 +135,16 @@ test "a design that another run saves at the same time is never exported over" {
 }
 
 test "runs that export at the same time leave one whole file" {
-  exports: List<Text> = ["short", "a longer export"]
+  exports: List<Text> = [old_export, longer_export]
   expect tasks.map(exports, contents => try_to_write("a.csv", contents)) == [true, true]
   expect exports.has(io.read_text("a.csv"))
 }
 
 test "through a crash or a power cut the file is whole, and it's the new one if that was written" {
-  write("a.csv", "old", own)
-  is_written = simulate(() => sim.with_crashes(() => try_to_write("a.csv", "a longer export")))
+  write("a.csv", old_export, own)
+  is_written = simulate(() => sim.with_crashes(() => try_to_write("a.csv", longer_export)))
   Disk.restart(Sim.below(9))
 
   kept = io.read_text("a.csv")
-  expect kept == "a longer export" or (kept == "old" and not is_written)
+  expect kept == longer_export or (kept == old_export and not is_written)
 }
