@@ -22,6 +22,11 @@ fn app_with(plans: [Design]) -> App {
 
 fn lines_after(edit state: App, keys: Str) -> List<Text> {
   var session = ui.Session.new((80, 30))
+  type_into(edit session, edit state, keys)
+}
+
+// The session keeps the table's scrolling from one call to the next.
+fn type_into(edit session: ui.Session, edit state: App, keys: Str) -> List<Text> {
   session.send_keys(keys, uses_alt: false)
   screen =
     session.render((edit provider) => with ui.View = edit provider { view.show(edit state, path) })
@@ -201,4 +206,21 @@ test "whatever else it says, the table gives each row's exact levels, and warns 
       expect shown == [plan.reservoir, plan.tailwater].map(cm => some(F64(cm) / 100.0))
     }
   }
+}
+
+const warning = "The water levels differ, so these figures aren't like for like."
+
+test "a short terminal shows the warning, and how an export went" {
+  var state = App {}, session = ui.Session.new((80, each(12, 8)))
+  expect type_into(edit session, edit state, "s\r".repeat(9) + "+c").has(warning)
+  for (keys, message) in [
+    ("eno/x.csv\r", "Not exported: no such file or folder (no/x.csv)"),
+    ("e\r", "Exported 10 rows to comparison.csv."),
+  ] {
+    lines = type_into(edit session, edit state, keys)
+    expect lines.has(warning) and lines.has(message)
+  }
+
+  lines = type_into(edit session, edit state, "j".repeat(9))
+  expect lines.any(line => line.starts_with("design 9 "))
 }
