@@ -224,3 +224,42 @@ test "a short terminal shows the warning, and how an export went" {
   lines = type_into(edit session, edit state, "j".repeat(9))
   expect lines.any(line => line.starts_with("design 9 "))
 }
+
+type Height = Int where 8 <= it <= 26
+type SavedCount = Int where 0 <= it <= 14
+
+// What a user can do without leaving the comparison.
+type Step = down | up | to_end | swap | export | fail_to_export | delete | resize(Height)
+type Steps = List<Step> where it.size <= 8
+
+fn take_step(edit session: ui.Session, edit state: App, columns: Int, step: Step) -> List<Text> {
+  if step is :resize(rows) { session.resize((columns, rows)) }
+  type_into(edit session, edit state, match step {
+    :down => "j"
+    :up => "k"
+    :to_end => "\x1b[F"
+    :swap => "f"
+    :export => "e\r"
+    :fail_to_export => "eno/x.csv\r"
+    :delete => "dy"
+    :resize(_) => ""
+  })
+}
+
+test "from 8 rows up, it shows its warning, its last message and the selected row" (
+  rows: Height,
+  count: SavedCount,
+  reservoir_is_raised: Bool,
+  steps: Steps,
+) {
+  var state = app_with(List.filled(1 + count, Design.sample()))
+  var session = ui.Session.new((80, rows))
+  _ = type_into(edit session, edit state, if reservoir_is_raised { "+c" } else { "c" })
+  for step in [Step.up] + steps {
+    lines = take_step(edit session, edit state, 80, step)
+    entries = state.compared()
+    expect lines.has(warning) == (reservoir_is_raised and entries.size > 1)
+    expect state.notice.is_empty() or lines.has(state.notice)
+    expect lines.any(line => line.starts_with("{entries[state.selected].name} "))
+  }
+}
