@@ -16,6 +16,7 @@
 8. The export has every row of the comparison, with the same verdicts and figures that the comparison shows.
 9. The program says "Exported" only when the whole file has been written.
 10. An export never changes a file that's already there, unless it's empty or begins with the export's headings.
+11. From 8 rows up, the comparison shows its warning and its last message, however many designs are saved.
 
 ## Other rules
 - The stated tolerance is 0.01%, and the screen states it.
@@ -44,6 +45,7 @@
 - Every row of the comparison shows its verdict. It opens on the four figures, where the least is best, and f swaps them for heave, sliding and the highest safe level, where the greatest is.
 - Designs within the tolerance of each other share the mark for best, and so does every ">100". An uplift that leaves out some of the base gets no mark, nor does a factor with no reading or a safe level of "none".
 - At 80 columns the comparison shows 16 characters of a long name.
+- In a short terminal the comparison gives up its picture first, and then rows of its table, which scrolls to keep the selected one in sight.
 - The comparison warns whenever its designs' water levels differ, even by the centimeter that a file can give.
 - The export has the rows that the comparison has at that moment, even if another run has since changed the file of designs. Results that aren't final have an empty verdict, and "not final" for each figure.
 - The export's name may lead out of the starting folder, by `..`, a full path or a link. `~` isn't expanded. The question starts empty each time, and clears the last message.

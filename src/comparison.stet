@@ -29,9 +29,15 @@ pub fn show(edit state: App, path: Path) {
   }
 
   ui.label("{units} * marks the best.", style: Style { dim: true })
-  state.selected = table_of(entries, measures, state.selected)
+
+  // The table and the picture get only the rows that the lines around them leave.
+  ui.with_size((_, room) => {
+    state.selected = table_of(entries, measures, state.selected, room)
+    shown = entries[state.selected].study
+    ui.canvas((edit frame) => picture.draw_study(edit frame, shown.value, state.coloring))
+  })
+
   chosen = entries[state.selected]
-  ui.canvas((edit frame) => picture.draw_study(edit frame, chosen.study.value, state.coloring))
   for remark in remarks(state.notice, entries) { ui.label(remark, style: Style { color: :yellow }) }
   hints.line([
     ("↑↓", "select"),
@@ -53,7 +59,7 @@ pub fn show(edit state: App, path: Path) {
   if ui.is_pressed(:escape) or ui.is_pressed(:char('c')) { state.stop_comparing() }
 }
 
-fn table_of(entries: [Entry], measures: [Measure], selected: Size) -> Size {
+fn table_of(entries: [Entry], measures: [Measure], selected: Size, room: Size) -> Size {
   columns = leading_columns + measures.map(measure => ui.TableColumn {
     title: measure.title,
     width: :fixed(measure.width),
@@ -61,7 +67,7 @@ fn table_of(entries: [Entry], measures: [Measure], selected: Size) -> Size {
   })
 
   all_results = entries.map(entry => entry.study.results)
-  height: ui.Length = :fixed(1 + min(entries.size, most_rows))
+  height: ui.Length = :fixed(min(1 + min(entries.size, most_rows), room))
   ui.table_list("designs", columns, entries.size, selected, height: height, (row, column) => {
     entry = entries[row]
     match column {
