@@ -3,14 +3,14 @@ import extra/tui
 import server/scenarios { HostProcess, becomes_true, start_command }
 import ./main as program
 
-fn screen_of(running: HostProcess) -> Text {
+pub fn screen_of(running: HostProcess) -> Text {
   var pane = tui.Pane.new(80, 24, 0)
   _ = pane.push(running.terminal_output().bytes)
   pane.frame(0).text()
 }
 
 // Types the keys, and waits for the screen to show the text.
-fn press(running: HostProcess, keys: Str, expected: Str) {
+pub fn press(running: HostProcess, keys: Str, expected: Str) {
   running.type_text(keys)
   expect becomes_true(1s, () => screen_of(running).contains(expected))
 }
