@@ -139,25 +139,52 @@ test "in a narrow terminal the scale has its columns to itself" (
   }
 }
 
+// It's none if it has no reading. A wall that stands on the bedrock passes on nothing.
+fn head_on_base(settled: Field, column: grid.Column) -> F64? {
+  settled.head(darcy.foot(settled.plan, column) else return 0.0)
+}
+
+fn bar_height(glyph: Char) -> Int {
+  " ▁▂▃▄▅▆▇█".char_list().find(glyph) else panic("it isn't a bar")
+}
+
 test "the bars in the base show the head under each column, or that it has no reading" (seed: u64) {
   drawing = Editor.new(engineered(seed))
   (settled, (size, zoom)) = (drawing.study.settled, sizes[each(0, 3)])
   seen = look_at(App { editor: drawing }, size, zoom)
   for x in settled.plan.dam.heel * zoom..(settled.plan.dam.toe + 1) * zoom {
     glyph = seen.glyph(x, -1) else panic("the base is off the screen")
-    foot = darcy.foot(settled.plan, x / zoom) else {
-      expect glyph == '█'
-      continue
-    }
-
-    if settled.head(foot) is some(head) {
+    if head_on_base(settled, x / zoom) is some(head) {
       // A bar has eight steps for the dam's 10 m, and is rounded up.
-      steps = " ▁▂▃▄▅▆▇█".char_list().find(glyph) else panic("it isn't a bar")
+      steps = bar_height(glyph)
       expect F64(steps - 1) * 1.25 < head <= F64(steps) * 1.25 + 0.005
     } else {
       expect glyph == '?'
     }
   }
+}
+
+test "with or without colors, a taller bar never stands for less push" (seeds: [u64; 3]) {
+  var bars = List<(Int, F64)>(), styles = List<tui.Style>()
+  for seed in seeds {
+    drawing = Editor.new(engineered(seed))
+    var frame = Frame.new((80, 17))
+    draw(edit frame, drawing, :soils)
+    line = frame.runs()[4].flat_map(run => run.text.char_list().map(glyph => (glyph, run.style)))
+    for column in drawing.plan().dam.heel..=drawing.plan().dam.toe {
+      head = head_on_base(drawing.study.settled, column) else continue
+      (glyph, style) = line[4 + column]
+      bars.push((bar_height(glyph), head))
+      styles.push(style)
+    }
+  }
+
+  for (height, head) in bars {
+    expect bars.all(other => height <= other.0 or head > other.1)
+  }
+
+  // Every bar is in the same colors, on concrete, so it's as tall with them as without.
+  expect styles.all(style => style == styles[0] and style.background == tiles.concrete.paper)
 }
 
 test "the column of the worst heave is marked just above the ground, unless that's safe" (
