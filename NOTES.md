@@ -17,6 +17,7 @@
 9. The program says "Exported" only when the whole file has been written.
 10. An export never changes a file that's already there, unless it's empty or begins with the export's headings.
 11. From 8 rows up, the comparison shows its warning and its last message, however many designs are saved.
+12. With or without colors, a taller bar never stands for less push.
 
 ## Other rules
 - The stated tolerance is 0.01%, and the screen states it.

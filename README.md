@@ -94,7 +94,7 @@ The proofs leave these to the tests:
 - The heads, leakage, uplift and both gradients are right. They're tested against a plain statement of Darcy's law, on random designs with mixed soils, slabs, drains and the water running either way, and against textbook answers.
 - The factors for heave and sliding, and heave's place, are right. They're tested against a plain statement of their rules, on random designs and on worked cases. The page of working gives those cases' figures, and it and the verdict fit in 60 columns.
 - Every design balances, and wherever water moves it has eight unbroken lines. Each starts in the middle of its eighth of the leakage, and in designs with no drains it's tested to keep that share all the way. A single drain takes its share of the lines, to within one.
-- Random designs are read back off the screen, from a terminal that scrolls to one where a cell takes four characters each way. The ground, lines, arrows, bars and heave mark are where they should be, as are the waters and the scale.
+- Random designs are read back off the screen, from a terminal that scrolls to one where a cell takes four characters each way. The ground, lines, arrows, bars and heave mark are where they should be, as are the waters and the scale. With or without colors, a taller bar never stands for less push.
 - The comparison gives each row its own verdict and figures, marks the best, and pictures the row that's selected. It warns whenever the levels differ. From 8 rows up, that warning, its last message and the selected row are all in sight. The keys and undo do what they say.
 - Saved designs survive crashes, power cuts and other runs that save to the same file. `q` asks before it drops a design that the file no longer holds. A file from an earlier version still means the same designs.
 - An export is written whole or not at all, through a full disk, a crash, a power cut or another run's export. It replaces an empty file or an earlier export, and leaves any other as it is, even one that another run saves designs to at that moment. It never goes to this run's file of designs.

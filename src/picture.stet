@@ -179,12 +179,14 @@ fn Layout.within(self, place: Place, point: Point) -> Point {
   }
 }
 
-// A bar chart of the push, along the dam's base.
+// A bar chart of the push, along the dam's base. A wall on the bedrock gets an empty bar, since
+// without colors the concrete would look like a full one.
 fn draw_uplift(edit frame: Frame, layout: Layout, settled: Field) {
   for column in settled.plan.dam.heel..=settled.plan.dam.toe {
-    under = results.cell_under_base(settled.plan, column) else continue
+    under = results.cell_under_base(settled.plan, column)
+    bar = tiles.uplift(if under is some(spot) { settled.head(spot) } else { 0.0 })
     for x in column * layout.zoom..(column + 1) * layout.zoom {
-      layout.put(edit frame, (x, -1), tiles.uplift(settled.head(under)))
+      layout.put(edit frame, (x, -1), bar)
     }
   }
 }
