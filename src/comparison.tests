@@ -263,3 +263,15 @@ test "from 8 rows up, it shows its warning, its last message and the selected ro
     expect lines.any(line => line.starts_with("{entries[state.selected].name} "))
   }
 }
+
+test "names that the table shortens alike are told apart once they're selected" {
+  names: List<Text> = ["sheet pile at the toe, 10 m", "sheet pile at the toe, 14 m"]
+  var state = App {}, session = ui.Session.new(each((80, 24), (60, 24), (60, 8)))
+  _ = type_into(edit session, edit state, "pJjps{names[0]}\rpjjps{names[1]}\r{each("c", "cf")}")
+  for name in names {
+    lines = type_into(edit session, edit state, "j")
+    expect names.filter(other => lines.has(other)) == [name]
+  }
+
+  expect type_into(edit session, edit state, "f").has(names[1])
+}
