@@ -275,3 +275,61 @@ test "names that the table shortens alike are told apart once they're selected" 
 
   expect type_into(edit session, edit state, "f").has(names[1])
 }
+
+type Width = Int where 20 <= it <= 110
+
+// A name repeats one of these, which take from one to eight columns each.
+table Letter | text: Str {
+  plain      | "x"
+  accented   | "e\u{301}"
+  wide       | "坝"
+  spaced     | " x"
+  tabbed     | "\tx"
+  control    | "\x1b"
+}
+
+type Repeats = Int where 0 <= it <= 60
+type Names = List<(Letter, Repeats)> where 1 <= it.size <= 6
+
+// How a name reads with all the room that it needs.
+fn written_out(name: Str) -> Text {
+  var frame = Frame.new((600, 1))
+  frame.put(0, 0, name, Style {})
+  frame.text().trim_end()
+}
+
+test "from 8 rows up, any selected name that fits the terminal is whole, and hides nothing" (
+  size: (Width, Height),
+  names: Names,
+  steps: Steps,
+) {
+  // Each row has its own level, by which it's known even where the table has no room for a name.
+  for row, (letter, repeats) in names {
+    plan = Design { ..Design.sample(), reservoir: 100 * row }
+    _ = shelf_file.set(path, "{row}{letter.text.repeat(repeats)}.", plan, none)
+  }
+
+  var state = App {}, session = ui.Session.new((size.0, size.1))
+  _ = type_into(edit session, edit state, "c")
+  for step in [Step.down] + steps {
+    lines = take_step(edit session, edit state, size.0, step)
+    entries = state.compared()
+    chosen = entries[state.selected]
+    name = written_out(chosen.name)
+    if tui.display_width(name) <= size.0 { expect lines.any(line => line.starts_with(name)) }
+
+    expect lines.any(line => line.contains(" {levels(chosen)} "))
+    expect lines.has(tui.truncate(warning, size.0)) == (entries.size > 1)
+    expect state.notice.is_empty() or lines.has(tui.truncate(written_out(state.notice), size.0))
+  }
+}
+
+test "a name gets a line of its own just when the table has no room for it" {
+  (columns, room) = each((70, 7), (80, 17), (100, 37))
+  name = "x".repeat(each(room, room + 1, columns))
+  _ = shelf_file.set(path, name, Design.sample(), none)
+  var state = App {}, session = ui.Session.new((columns, 24))
+  lines = type_into(edit session, edit state, each("cj", "cjf"))
+  expect lines[3].starts_with(name) == (name.size == room)
+  expect lines.has(name) == (name.size > room)
+}
