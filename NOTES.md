@@ -45,7 +45,7 @@
 - A damaged file of designs is never written to. The program says what's wrong, and won't start on it.
 - Every row of the comparison shows its verdict. It opens on the four figures, where the least is best, and f swaps them for heave, sliding and the highest safe level, where the greatest is.
 - Designs within the tolerance of each other share the mark for best, and so does every ">100". An uplift that leaves out some of the base gets no mark, nor does a factor with no reading or a safe level of "none".
-- At 80 columns the comparison shows 16 characters of a long name.
+- At 80 columns the comparison's table shows 16 characters of a long name. The warning and the last message each have one line, and are cut where the terminal ends.
 - In a short terminal the comparison gives up its picture first, and then rows of its table, which scrolls to keep the selected one in sight.
 - The comparison warns whenever its designs' water levels differ, even by the centimeter that a file can give.
 - The export has the rows that the comparison has at that moment, even if another run has since changed the file of designs. Results that aren't final have an empty verdict, and "not final" for each figure.

@@ -29,6 +29,8 @@ It needs a terminal with Unicode. The picture fits 80 by 24, grows from 156 by 4
 
 To try it, press `s` and Enter to save the first design. Type `pJJp` to drive a wall 14 m down at the toe, and then `c`. The leakage has fallen from 23.5 to 14.6 m³ a day and the exit gradient from 0.471 to 0.092, but the uplift has risen from 678 to 1084 kN. The verdict has gone from marginal to safe, and `f` shows that the highest safe level has risen from 5.5 to 9.5 m.
 
+The comparison's table shortens a long name. While that row is selected, its name is shown whole under the picture, in any terminal of 8 rows or more. Only a name that's wider than the terminal is still cut.
+
 ## Exporting
 In the comparison, `e` asks for a file's name. Enter writes it, and Esc cancels. The name is used as typed, less the spaces at its ends, from the folder where the program was started. With none typed it's `comparison.csv`. No folder is made. Exporting doesn't save the design.
 
@@ -95,6 +97,6 @@ The proofs leave these to the tests:
 - The factors for heave and sliding, and heave's place, are right. They're tested against a plain statement of their rules, on random designs and on worked cases. The page of working gives those cases' figures, and it and the verdict fit in 60 columns.
 - Every design balances, and wherever water moves it has eight unbroken lines. Each starts in the middle of its eighth of the leakage, and in designs with no drains it's tested to keep that share all the way. A single drain takes its share of the lines, to within one.
 - Random designs are read back off the screen, from a terminal that scrolls to one where a cell takes four characters each way. The ground, lines, arrows, bars and heave mark are where they should be, as are the waters and the scale. With or without colors, a taller bar never stands for less push.
-- The comparison gives each row its own verdict and figures, marks the best, and pictures the row that's selected. It warns whenever the levels differ. From 8 rows up, that warning, its last message and the selected row are all in sight. The keys and undo do what they say.
+- The comparison gives each row its own verdict and figures, marks the best, and pictures the row that's selected. It warns whenever the levels differ. From 8 rows up, that warning, its last message, the selected row and its name are all in sight. The keys and undo do what they say.
 - Saved designs survive crashes, power cuts and other runs that save to the same file. `q` asks before it drops a design that the file no longer holds. A file from an earlier version still means the same designs.
 - An export is written whole or not at all, through a full disk, a crash, a power cut or another run's export. It replaces an empty file or an earlier export, and leaves any other as it is, even one that another run saves designs to at that moment. It never goes to this run's file of designs.

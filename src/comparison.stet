@@ -8,10 +8,13 @@ import ./ranking { Measure }
 import ./verdict
 import ./wording
 
+const levels_width = 9
+const verdict_width = 8
+
 const leading_columns: List<ui.TableColumn> = [
   ui.TableColumn { title: "Design" },
-  ui.TableColumn { title: "Levels", width: :fixed(9), align: :right },
-  ui.TableColumn { title: "Verdict", width: :fixed(8) },
+  ui.TableColumn { title: "Levels", width: :fixed(levels_width), align: :right },
+  ui.TableColumn { title: "Verdict", width: :fixed(verdict_width) },
 ]
 
 const most_rows = 10
@@ -31,14 +34,16 @@ pub fn show(edit state: App, path: Path) {
   ui.label("{units} * marks the best.", style: Style { dim: true })
 
   // The table and the picture get only the rows that the lines around them leave.
-  ui.with_size((_, room) => {
-    state.selected = table_of(entries, measures, state.selected, room)
-    shown = entries[state.selected].study
-    ui.canvas((edit frame) => picture.draw_study(edit frame, shown.value, state.coloring))
+  var is_name_cut = false
+  ui.with_size((columns, rows) => {
+    state.selected = table_of(entries, measures, state.selected, rows)
+    shown = entries[state.selected]
+    is_name_cut = tui.display_width(shown.name) > room_for_name(measures, columns)
+    ui.canvas((edit frame) => picture.draw_study(edit frame, shown.study.value, state.coloring))
   })
 
   chosen = entries[state.selected]
-  for remark in remarks(state.notice, entries) { ui.label(remark, style: Style { color: :yellow }) }
+  lines_under_picture(if is_name_cut { chosen.name } else { "" }, remarks(state.notice, entries))
   hints.line([
     ("↑↓", "select"),
     ("Enter", "open"),
@@ -84,6 +89,12 @@ fn table_of(entries: [Entry], measures: [Measure], selected: Size, room: Size) -
   })
 }
 
+// What the other columns leave, with a gap before each, and a scroll bar after the last.
+fn room_for_name(measures: [Measure], columns: Size) -> Int {
+  widths = [levels_width, verdict_width] + measures.map(measure => Int(measure.width))
+  columns - widths.sum(width => 1 + width) - 1
+}
+
 fn verdict_cell(entry: Entry) {
   given = verdict.of(entry.study.results) else return ui.label("")
   ui.label(wording.word(given.grade), style: Style { color: wording.color(given.grade) })
@@ -93,16 +104,24 @@ fn levels(entry: Entry) -> Text {
   "{wording.level(entry.plan().reservoir)}/{wording.level(entry.plan().tailwater)}"
 }
 
-// The lines under the picture. There's always at least one, and a notice never hides the warning.
+// The name has no caption, so that it can be as wide as the terminal. With nothing to say there's a
+// blank line, so that the picture doesn't jump when there is.
+fn lines_under_picture(name: Str, said: [Str]) {
+  if not name.is_empty() or said.is_empty() { ui.label(name, style: Style { bold: true }) }
+  for remark in said { ui.label(remark, style: Style { color: :yellow }) }
+}
+
+// A notice never hides the warning.
 fn remarks(notice: Str, entries: [Entry]) -> List<Str> {
   if entries.any(entry => levels(entry) != levels(entries[0])) {
     warning = "The water levels differ, so these figures aren't like for like."
     return if notice.is_empty() { [warning] } else { [warning, notice] }
   }
 
-  if notice.is_empty() and entries.size == 1 {
+  if not notice.is_empty() { return [notice] }
+  if entries.size == 1 {
     return ["No design is saved yet. Go back, and press s to save one."]
   }
 
-  [notice]
+  []
 }

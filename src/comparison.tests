@@ -320,7 +320,7 @@ test "from 8 rows up, any selected name that fits the terminal is whole, and hid
 
     expect lines.any(line => line.contains(" {levels(chosen)} "))
     expect lines.has(tui.truncate(warning, size.0)) == (entries.size > 1)
-    expect state.notice.is_empty() or lines.has(tui.truncate(written_out(state.notice), size.0))
+    expect state.notice.is_empty() or lines.has(written_out(tui.truncate(state.notice, size.0)))
   }
 }
 
