@@ -4,6 +4,7 @@
 import cli
 import io
 import screen_io { ScreenIo }
+import system
 import terminal
 import extra/term_ui as ui
 import ./app { App }
@@ -53,11 +54,13 @@ pub fn main() -> u8 {
   options = cli.read<Options>("seepage") catch e { return cli.report(e) }
   path: Path = options.file?.path() else "seepage.json"
   saved = shelf_file.load(path) catch e {
-    return match e {
-      shelf.Damaged(damage) =>
-        io.report(1, "seepage: that isn't a file of designs: {damage.reason}")
-      io.Error(problem) => io.report(1, "seepage: can't read the saved designs: {problem}")
+    message: Text = match e {
+      shelf.Damaged(damage) => "{path} isn't a file of designs: {damage.reason}"
+      io.Error(problem) => "can't read the saved designs: \"{problem.path}\": {problem.reason}"
     }
+
+    // This escapes control characters, and leaves quotes as they are.
+    return io.report(1, "seepage: {system.unquoted_line(message)}")
   }
 
   var app = App.new(saved)
