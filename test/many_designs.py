@@ -17,6 +17,10 @@ designs = [
 with open("many.json", "w") as file:
     json.dump({"designs": designs}, file)
 
+damaged = "// trials\n" + json.dumps({"designs": designs})
+with open("old.json", "w") as file:
+    file.write(damaged)
+
 os.mkdir("work")
 pid, terminal = pty.fork()
 if pid == 0:
@@ -44,7 +48,12 @@ press("\x1b[F", "last")
 press("kdy", "Deleted trial 999.")
 
 # The built program's limits have to let a name lead out of the folder that it started in.
-for name, message in [("../all.csv", "Exported 1001 rows"), ("../many.json", "for saved designs")]:
+for name, message in [
+    ("../all.csv", "Exported 1001 rows"),
+    ("../all.csv", "Exported 1001 rows"),
+    ("../many.json", "for saved designs"),
+    ("../old.json", "isn't an earlier export"),
+]:
     press("e", "comparison.csv")  # This clears the last message, so the next is sent whole.
     press(f"{name}\r", message)
 
@@ -62,6 +71,9 @@ assert status == 0
 with open("many.json") as file:
     saved = json.load(file)["designs"]
 assert saved[:999] == designs[:999] and [design["name"] for design in saved[999:]] == ["last"]
+
+with open("old.json") as file:
+    assert file.read() == damaged
 
 with open("all.csv", newline="") as file:
     rows = list(csv.reader(file))
