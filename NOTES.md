@@ -3,7 +3,8 @@
 ## Open questions about the spec
 - **May an export replace an earlier one whose first line has been changed a little?** One with a
   column added after `highest_safe_level_m`, or a byte-order mark before `design`, is refused, since
-  those aren't exactly the export's headings. The alternative is to replace it, and lose what was added.
+  those aren't exactly the export's headings. The alternative is to replace it, and lose
+  what was added.
 
 ## Rules that must always hold
 1. No water crosses a sealed wall, even one that is a single cell thick or runs on a slant.
@@ -42,7 +43,7 @@
 - q asks before it drops a design that the file doesn't hold at that moment, or if the file can't be read. Ctrl-C doesn't ask.
 - The title goes by the file as it was last seen, so it can lag behind another run's change.
 - Names lose the spaces at their ends, and upper and lower case differ.
-- A damaged file of designs is never written to. The program won't start on it: it names the file, says what's wrong, and exits with 1. A control character in that message is written as a code, such as `\x1b`.
+- A damaged file of designs is never written to. The program won't start on it: it names the file, says what's wrong, and exits with 1. A control character in that message is shown as `�`.
 - Every row of the comparison shows its verdict. It opens on the four figures, where the least is best, and f swaps them for heave, sliding and the highest safe level, where the greatest is.
 - Designs within the tolerance of each other share the mark for best, and so does every ">100". An uplift that leaves out some of the base gets no mark, nor does a factor with no reading or a safe level of "none".
 - At 80 columns the comparison's table shows 16 characters of a long name. The warning and the last message each have one line, and are cut where the terminal ends.

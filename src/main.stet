@@ -3,6 +3,7 @@
 // Shows the water that creeps under a dam, until the user quits.
 import cli
 import io
+import printf
 import screen_io { ScreenIo }
 import system
 import terminal
@@ -59,8 +60,8 @@ pub fn main() -> u8 {
       io.Error(problem) => "can't read the saved designs: \"{problem.path}\": {problem.reason}"
     }
 
-    // This escapes control characters, and leaves quotes as they are.
-    return io.report(1, "seepage: {system.unquoted_line(message)}")
+    // `unquoted_line` leaves quotes as they are, but by itself it would let a tab through.
+    return io.report(1, "seepage: {system.unquoted_line(printf.replace_control_chars(message))}")
   }
 
   var app = App.new(saved)

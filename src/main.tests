@@ -71,11 +71,11 @@ test "whatever a file's name and its damage hold, quotes are printed and control
   drawn: Text,
 ) {
   run_as_written()  // As above.
-  odd = "a \"b\" \x1b[2J\r\n\u{9b}\u{202e}"
+  odd = "a \"b\" \x1b[2J\t\r\n\x7f\u{9b}\u{2028}\u{202e}"
   _ = shelf_file.set("seepage.json", "twin", Design.sample(), none)
   _ = shelf_file.set("seepage.json", "other", Design.sample(), none)
   quoted = json.encode(Text("{odd}{drawn}"))
-  twins = io.read_text("seepage.json").replace(`"twin"`, quoted).replace(`"other"`, quoted)
+  twins = io.read_text("seepage.json").replace(`"other"`, `"twin"`).replace(`"twin"`, quoted)
 
   (file, said) = each((odd, `two designs are named a "b" `), ("{odd}/inside", "it's a folder"))
   Fs.files[file] = copy twins.bytes
