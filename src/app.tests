@@ -1,25 +1,8 @@
 // These tests export the comparison by its keys, as a user does.
 import system { FakeDisk }
-import extra/term_ui as ui
-import ./view
+import ./driver { Driver, path, screen_after }
 
 with Fs, Disk, FileInfo, FileControl = FakeDisk.new()
-
-const path: Path = "seepage.json"
-
-// Returns the text on the screen after these keys are typed.
-fn App.press(edit self, keys: Str) -> Text {
-  var session = ui.Session.new((80, 24))
-  session.send_keys(keys, uses_alt: false)
-  frame =
-    session.render((edit provider) => with ui.View = edit provider { view.show(edit self, path) })
-  frame.text()
-}
-
-fn screen_after(keys: Str) -> Text {
-  var state = App.new(shelf_file.load(path))
-  state.press(keys)
-}
 
 // The file's lines after its first.
 fn exported(file: Path = "comparison.csv") -> List<Text> {
@@ -43,15 +26,15 @@ test line_after {
 }
 
 test "an export leaves the comparison as it was, saves nothing, and is replaced by the next" {
-  var state = App {}
-  screen = state.press("s\rpJJpcfje toe wall.txt \r")
+  var run = Driver.start()
+  screen = run.press("s\rpJJpcfje toe wall.txt \r")
   walled = "(being drawn),8.0,1.0,safe,14.6,1084,0.092,none,7.06,2.48,9.5"
   expect exported("toe wall.txt") == [walled, "design 1,{sample}"]
   expect screen.lines().has("Exported 2 rows to toe wall.txt.")
-  expect screen.contains("Heave") and state.selected == 1
-  expect state.press("q").contains("This design isn't saved.")
+  expect screen.contains("Heave") and run.state.selected == 1
+  expect run.press("q").contains("This design isn't saved.")
 
-  expect state.press("ndyetoe wall.txt\r").lines().has("Exported 1 row to toe wall.txt.")
+  expect run.press("ndyetoe wall.txt\r").lines().has("Exported 1 row to toe wall.txt.")
   expect exported("toe wall.txt") == [walled]
 }
 
@@ -70,9 +53,9 @@ test "rows that are scrolled out of sight are exported" {
 }
 
 test "Esc writes nothing, and no folder is made" {
-  var state = App {}
-  expect state.press("ce\x1b") == screen_after("c")
-  expect state.press("ereports/dams.csv\r")
+  var run = Driver.start()
+  expect run.press("ce\x1b") == screen_after("c")
+  expect run.press("ereports/dams.csv\r")
     .contains("Not exported: no such file or folder (reports/dams.csv)")
   expect io.list_names(".").is_empty()
 }
@@ -85,18 +68,18 @@ test "the question shows the usual name, and neither takes the last name nor its
 
 test "the question takes every key, and afterward the table has them again" {
   _ = screen_after("sa\r+sb\r")
-  var state = App.new(shelf_file.load(path))
-  expect state.press("cjejkdfvcqe?\x1b[B\r\x1b[A").contains("Exported 3 rows to jkdfvcqe?.")
-  expect state.selected == 0 and not state.is_comparing_safety
+  var run = Driver.start()
+  expect run.press("cjejkdfvcqe?\x1b[B\r\x1b[A").contains("Exported 3 rows to jkdfvcqe?.")
+  expect run.state.selected == 0 and not run.state.is_comparing_safety
 }
 
 test "e does nothing on the board" { expect screen_after("e") == screen_after("") }
 
 test "an export to the file of designs is refused, and the program carries on" {
-  var state = App {}
-  expect state.press("sa\rceseepage.json\r")
+  var run = Driver.start()
+  expect run.press("sa\rceseepage.json\r")
     .contains("Not exported: that file is for saved designs (seepage.json)")
-  expect state.press("e\r").contains("Exported 2 rows")
+  expect run.press("e\r").contains("Exported 2 rows")
   expect shelf_file.load(path).designs.keys() == ["a"]
 }
 
@@ -122,26 +105,26 @@ test "a damaged copy of the designs, or a file of notes, is left as it is" {
 
 test "an empty file is replaced without a question, and so is the export that it then holds" {
   io.save("comparison.csv", "")
-  var state = App {}
-  expect state.press("ce\r").lines().has("Exported 1 row to comparison.csv.")
-  expect state.press("\x1bs\rpJJpce\r").lines().has("Exported 2 rows to comparison.csv.")
+  var run = Driver.start()
+  expect run.press("ce\r").lines().has("Exported 1 row to comparison.csv.")
+  expect run.press("\x1bs\rpJJpce\r").lines().has("Exported 2 rows to comparison.csv.")
   expect exported()
     == ["(being drawn),8.0,1.0,safe,14.6,1084,0.092,none,7.06,2.48,9.5", "design 1,{sample}"]
 }
 
 test "the export has the rows that are shown, whatever another run has done since" {
-  var state = App {}
-  _ = state.press("sa\rc")
+  var run = Driver.start()
+  _ = run.press("sa\rc")
   _ = screen_after("+sb\rcjdy")
-  _ = state.press("e\r")
+  _ = run.press("e\r")
   expect exported() == ["(being drawn),{sample}", "a,{sample}"]
 }
 
 test "whichever change to the disk fails, it says Exported only if the whole file is there" {
-  var state = App {}
-  _ = state.press("ce\rcsa\rc")
+  var run = Driver.start()
+  _ = run.press("ce\rcsa\rc")
   Fs.failing_changes = [each(0..12)]
-  screen = state.press("e\r")
+  screen = run.press("e\r")
   expect screen.contains("Exported 2 rows") != screen.contains("Not exported: ")
 
   Disk.restart(each(0..4))

@@ -2,40 +2,25 @@ import io
 import system { FakeDisk }
 import extra/tui { Frame }
 import ./design { Design, Level }
+import ./driver { Driver, path, screen_after }
 import ./editor { Editor }
 import ./shelf_file
 import ./sketches { engineered, full_cutoff, pocket, walled }
 import ./study { Study }
 import ./tiles { Coloring }
-import ./view
 import ./wording
 
 with Fs, Disk, FileInfo, FileControl = FakeDisk.new()
 
-const path: Path = "designs.json"
-
 // Starts with the first design on the board, and the others saved as "row 1", "row 2" and so on.
-fn app_with(plans: [Design]) -> App {
+fn run_with(plans: [Design], size: (Int, Int) = (80, 30)) -> Driver {
   for row in 1..plans.size { _ = shelf_file.set(path, "row {row}", plans[row], none) }
-  App { ..App.new(shelf_file.load(path)), editor: Editor.new(plans[0]) }
-}
-
-fn lines_after(edit state: App, keys: Str) -> List<Text> {
-  var session = ui.Session.new((80, 30))
-  type_into(edit session, edit state, keys)
-}
-
-// The session keeps the table's scrolling from one call to the next.
-fn type_into(edit session: ui.Session, edit state: App, keys: Str) -> List<Text> {
-  session.send_keys(keys, uses_alt: false)
-  screen =
-    session.render((edit provider) => with ui.View = edit provider { view.show(edit state, path) })
-
-  screen.text().lines().map(line => Text(line))
+  Driver.new(App { ..App.new(shelf_file.load(path)), editor: Editor.new(plans[0]) }, size)
 }
 
 // Under a line of text and the table, and above two more lines, is the picture of this design.
-fn shows_picture(lines: [Text], table_rows: Size, plan: Design, coloring: Coloring) -> Bool {
+fn shows_picture(screen: Str, table_rows: Size, plan: Design, coloring: Coloring) -> Bool {
+  lines = screen.lines()
   shown = lines[2 + table_rows..lines.size - 2]
   var alone = Frame.new((80, shown.size))
   picture.draw_study(edit alone, Study.of(plan), coloring)
@@ -46,25 +31,25 @@ const four: List<Design> = [Design.sample(), full_cutoff(), pocket(), Design.on(
 
 test "the picture is of the row that's selected, and Enter opens that design" {
   (keys, row) = each(("", 0), ("j", 1), ("\x1b[B\x1b[B", 2), ("jjjjj", 3), ("jjk", 1), ("jkk", 0))
-  var state = app_with(four)
-  lines = lines_after(edit state, "c{keys}")
-  for at, plan in four { expect shows_picture(lines, 4, plan, :soils) == (at == row) }
+  var run = run_with(four)
+  screen = run.press("c{keys}")
+  for at, plan in four { expect shows_picture(screen, 4, plan, :soils) == (at == row) }
 
-  expect shows_picture(lines_after(edit state, "v"), 4, four[row], :heads)
-  _ = lines_after(edit state, "\r")
-  expect state.editor.plan() == four[row]
+  expect shows_picture(run.press("v"), 4, four[row], :heads)
+  _ = run.press("\r")
+  expect run.state.editor.plan() == four[row]
 }
 
 test "after a delete, the picture is of the row that's then selected" {
   (keys, shown) = each(("cjdy", 2), ("cjjjdy", 2), ("cjjdy", 3))
-  var state = app_with(four)
-  expect shows_picture(lines_after(edit state, keys), 3, four[shown], :soils)
+  var run = run_with(four)
+  expect shows_picture(run.press(keys), 3, four[shown], :soils)
 }
 
 test "the picture follows the selection down a table that scrolls" {
   plans = List.filled_by(13, seed => engineered(u64(seed)))
-  var state = app_with(plans)
-  expect shows_picture(lines_after(edit state, "c" + "j".repeat(11)), 10, plans[11], :soils)
+  var run = run_with(plans)
+  expect shows_picture(run.press("c" + "j".repeat(11)), 10, plans[11], :soils)
 }
 
 fn verdict_word(plan: Design) -> Text {
@@ -84,8 +69,8 @@ fn figures_of(plan: Design) -> [(F64?, Text); 4] {
 
 test "each row has its own design's figures, and the least in each column is marked" (seed: u64) {
   plans = List.filled_by(4, row => engineered(seed +% u64(row)))
-  var state = app_with(plans)
-  (lines, table) = (lines_after(edit state, "c"), plans.map(plan => figures_of(plan)))
+  var run = run_with(plans)
+  (lines, table) = (run.press("c").lines(), plans.map(plan => figures_of(plan)))
   expect lines[1].words().list().join(" ")
     == "Design Levels Verdict Leakage Uplift Exit grad Into drains"
   for row, plan in plans {
@@ -104,23 +89,22 @@ test "each row has its own design's figures, and the least in each column is mar
 }
 
 // The words of each saved design's row, after its levels.
-fn saved_rows(lines: [Text], count: Size) -> List<Text> {
-  lines[3..3 + count].map(line => line.words().list()[2..].join(" "))
+fn saved_rows(screen: Str, count: Size) -> List<Text> {
+  screen.lines()[3..3 + count].map(line => line.words().list()[2..].join(" "))
 }
 
 test "each row shows its verdict, and f swaps the figures for the checks and back" {
   for (name, keys) in [("a", ""), ("b", "nlbLl "), ("c", "npJJJJp"), ("d", "nbHj lkxlx")] {
-    var run = App.new(shelf_file.load(path))
-    _ = lines_after(edit run, "{keys}s{name}\r")
+    _ = screen_after("{keys}s{name}\r")
   }
 
-  var state = App {}
-  before = lines_after(edit state, "c")
+  var run = Driver.new(App {}, (80, 30))
+  before = run.press("c")
   expect saved_rows(before, 4).map(row => Text(row.cut(' ').0))
     == ["marginal", "fails", "safe", "unknown"]
 
-  after = lines_after(edit state, "f")
-  expect after[1].words().list().join(" ")
+  after = run.press("f")
+  expect after.lines()[1].words().list().join(" ")
     == "Design Levels Verdict Heave Sliding Highest safe level"
   expect saved_rows(after, 4) == [
     "marginal 3.11 *3.00 5.5",
@@ -129,13 +113,13 @@ test "each row shows its verdict, and f swaps the figures for the checks and bac
     "unknown 3.43 no reading none",
   ]
 
-  expect lines_after(edit state, "f") == before and lines_after(edit state, "fcc") == before
+  expect run.press("f") == before and run.press("fcc") == before
 }
 
 test "each line of an export reads as its row does, on both sides of f" (seed: u64) {
-  var state = app_with(List.filled_by(4, row => engineered(seed +% u64(row))))
-  (flows, safety) = (lines_after(edit state, "c"), lines_after(edit state, "f"))
-  _ = lines_after(edit state, if seed % 2 == 0 { "e\r" } else { "fe\r" })
+  var run = run_with(List.filled_by(4, row => engineered(seed +% u64(row))))
+  (flows, safety) = (run.press("c"), run.press("f"))
+  _ = run.press(if seed % 2 == 0 { "e\r" } else { "fe\r" })
 
   text = io.read_text("comparison.csv")
   expect text.lines().size == 5
@@ -143,7 +127,7 @@ test "each line of an export reads as its row does, on both sides of f" (seed: u
     fields = line.split(',').list()
     leading = "{fields[0]} {fields[1]}/{fields[2]} {fields[3]}"
     for (screen, figures) in [(flows, fields[4..8]), (safety, fields[8..])] {
-      shown = screen[2 + row].replace("*", "")
+      shown = screen.lines()[2 + row].replace("*", "")
       expect shown.words().list().join(" ") == "{leading} {figures.join(" ")}"
     }
   }
@@ -155,32 +139,31 @@ test "a long name keeps 16 characters, and no figure is cut" {
   _ = shelf_file.set(path, "abcdefghijklmnopqrstuvwxyz", tight, none)
 
   // There are enough rows for the table to scroll.
-  var state = app_with([Design.sample(), boxed] + List.filled(10, Design.on(:clay)))
-  lines = lines_after(edit state, each("c", "cf"))
+  var run = run_with([Design.sample(), boxed] + List.filled(10, Design.on(:clay)))
+  lines = run.press(each("c", "cf")).lines()
   expect lines[3].starts_with("abcdefghijklmnop…") and lines[4].contains(" no reading ")
   expect lines[..12].join("").count("…") == 1
 }
 
 test "it warns if either level differs" {
   other = Design { ..Design.on(:clay), reservoir: each(800, 850), tailwater: each(100, 150) }
-  var state = app_with([Design.sample(), Design.on(:silt), other])
-  expect is_warned(lines_after(edit state, "c"))
-    == (other.reservoir != 800 or other.tailwater != 100)
+  var run = run_with([Design.sample(), Design.on(:silt), other])
+  expect is_warned(run.press("c").lines()) == (other.reservoir != 800 or other.tailwater != 100)
 }
 
-fn is_warned(lines: [Text]) -> Bool { lines.any(line => line.contains("levels differ")) }
+fn is_warned(lines: [Str]) -> Bool { lines.any(line => line.contains("levels differ")) }
 
 test "the warning stays after a delete" {
-  var state = app_with([Design.sample(), pocket(), Design { ..Design.on(:sand), reservoir: 300 }])
-  lines = lines_after(edit state, "cjdy")
+  var run = run_with([Design.sample(), pocket(), Design { ..Design.on(:sand), reservoir: 300 }])
+  lines = run.press("cjdy").lines()
   expect is_warned(lines) and lines.has("Deleted row 1.")
 }
 
 test "levels that a file gives to the centimeter are told apart" {
-  var state = app_with([804, 796].map(cm => Design { ..Design.sample(), reservoir: cm }))
-  expect lines_after(edit state, "")[0].contains("reservoir 8.04 m")
+  var run = run_with([804, 796].map(cm => Design { ..Design.sample(), reservoir: cm }))
+  expect run.press("").lines()[0].contains("reservoir 8.04 m")
 
-  lines = lines_after(edit state, "c")
+  lines = run.press("c").lines()
   expect is_warned(lines) and lines[2].contains(" 8.04/1.0 ") and lines[3].contains(" 7.96/1.0 ")
 }
 
@@ -197,9 +180,9 @@ test "whatever else it says, the table gives each row's exact levels, and warns 
     tailwater: (levels.1 + nudges.1).clamp(0, 1000),
   }
 
-  var state = app_with([own, other, other])
+  var run = run_with([own, other, other])
   for keys in ["c", "jdy", "k"] {
-    lines = lines_after(edit state, keys)
+    lines = run.press(keys).lines()
     expect is_warned(lines) == (other != own)
     for row, plan in [own, other] {
       shown = lines[2 + row].words().list()[2].split('/').map(meters => meters.to_float())
@@ -211,17 +194,17 @@ test "whatever else it says, the table gives each row's exact levels, and warns 
 const warning = "The water levels differ, so these figures aren't like for like."
 
 test "a short terminal shows the warning, and how an export went" {
-  var state = App {}, session = ui.Session.new((80, each(12, 8)))
-  expect type_into(edit session, edit state, "s\r".repeat(9) + "+c").has(warning)
+  var run = Driver.new(App {}, (80, each(12, 8)))
+  expect run.press("s\r".repeat(9) + "+c").lines().has(warning)
   for (keys, message) in [
     ("eno/x.csv\r", "Not exported: no such file or folder (no/x.csv)"),
     ("e\r", "Exported 10 rows to comparison.csv."),
   ] {
-    lines = type_into(edit session, edit state, keys)
+    lines = run.press(keys).lines()
     expect lines.has(warning) and lines.has(message)
   }
 
-  lines = type_into(edit session, edit state, "j".repeat(9))
+  lines = run.press("j".repeat(9)).lines()
   expect lines.any(line => line.starts_with("design 9 "))
 }
 
@@ -232,9 +215,9 @@ type SavedCount = Int where 0 <= it <= 14
 type Step = down | up | to_end | swap | export | fail_to_export | delete | resize(Height)
 type Steps = List<Step> where it.size <= 8
 
-fn take_step(edit session: ui.Session, edit state: App, columns: Int, step: Step) -> List<Text> {
-  if step is :resize(rows) { session.resize((columns, rows)) }
-  type_into(edit session, edit state, match step {
+fn take_step(edit run: Driver, columns: Int, step: Step) -> Text {
+  if step is :resize(rows) { run.session.resize((columns, rows)) }
+  run.press(match step {
     :down => "j"
     :up => "k"
     :to_end => "\x1b[F"
@@ -252,28 +235,27 @@ test "from 8 rows up, it shows its warning, its last message and the selected ro
   reservoir_is_raised: Bool,
   steps: Steps,
 ) {
-  var state = app_with(List.filled(1 + count, Design.sample()))
-  var session = ui.Session.new((80, rows))
-  _ = type_into(edit session, edit state, if reservoir_is_raised { "+c" } else { "c" })
+  var run = run_with(List.filled(1 + count, Design.sample()), (80, rows))
+  _ = run.press(if reservoir_is_raised { "+c" } else { "c" })
   for step in [Step.up] + steps {
-    lines = take_step(edit session, edit state, 80, step)
-    entries = state.compared()
+    lines = take_step(edit run, 80, step).lines()
+    entries = run.state.compared()
     expect lines.has(warning) == (reservoir_is_raised and entries.size > 1)
-    expect state.notice.is_empty() or lines.has(state.notice)
-    expect lines.any(line => line.starts_with("{entries[state.selected].name} "))
+    expect run.state.notice.is_empty() or lines.has(run.state.notice)
+    expect lines.any(line => line.starts_with("{entries[run.state.selected].name} "))
   }
 }
 
 test "names that the table shortens alike are told apart once they're selected" {
   names: List<Text> = ["sheet pile at the toe, 10 m", "sheet pile at the toe, 14 m"]
-  var state = App {}, session = ui.Session.new(each((80, 24), (60, 24), (60, 8)))
-  _ = type_into(edit session, edit state, "pJjps{names[0]}\rpjjps{names[1]}\r{each("c", "cf")}")
+  var run = Driver.new(App {}, each((80, 24), (60, 24), (60, 8)))
+  _ = run.press("pJjps{names[0]}\rpjjps{names[1]}\r{each("c", "cf")}")
   for name in names {
-    lines = type_into(edit session, edit state, "j")
+    lines = run.press("j").lines()
     expect names.filter(other => lines.has(other)) == [name]
   }
 
-  expect type_into(edit session, edit state, "f").has(names[1])
+  expect run.press("f").lines().has(names[1])
 }
 
 type Width = Int where 20 <= it <= 110
@@ -309,18 +291,19 @@ test "from 8 rows up, any selected name that fits the terminal is whole, and hid
     _ = shelf_file.set(path, "{row}{letter.text.repeat(repeats)}.", plan, none)
   }
 
-  var state = App {}, session = ui.Session.new((size.0, size.1))
-  _ = type_into(edit session, edit state, "c")
+  var run = Driver.new(App {}, (size.0, size.1))
+  _ = run.press("c")
   for step in [Step.down] + steps {
-    lines = take_step(edit session, edit state, size.0, step)
-    entries = state.compared()
-    chosen = entries[state.selected]
+    lines = take_step(edit run, size.0, step).lines()
+    entries = run.state.compared()
+    chosen = entries[run.state.selected]
     name = written_out(chosen.name)
     if tui.display_width(name) <= size.0 { expect lines.any(line => line.starts_with(name)) }
 
     expect lines.any(line => line.contains(" {levels(chosen)} "))
     expect lines.has(tui.truncate(warning, size.0)) == (entries.size > 1)
-    expect state.notice.is_empty() or lines.has(written_out(tui.truncate(state.notice, size.0)))
+    expect run.state.notice.is_empty()
+      or lines.has(written_out(tui.truncate(run.state.notice, size.0)))
   }
 }
 
@@ -328,8 +311,8 @@ test "a name gets a line of its own just when the table has no room for it" {
   (columns, room) = each((70, 7), (80, 17), (100, 37))
   name = "x".repeat(each(room, room + 1, columns))
   _ = shelf_file.set(path, name, Design.sample(), none)
-  var state = App {}, session = ui.Session.new((columns, 24))
-  lines = type_into(edit session, edit state, each("cj", "cjf"))
+  var run = Driver.new(App {}, (columns, 24))
+  lines = run.press(each("cj", "cjf")).lines()
   expect lines[3].starts_with(name) == (name.size == room)
   expect lines.has(name) == (name.size > room)
 }

@@ -1,7 +1,7 @@
 // The real program, on a simulated terminal that shows no colors.
 import server/scenarios { start_command }
+import ./driver { press_and_wait }
 import ./main as program
-import ./two_copies { press, screen_of }
 
 test "the base is blank where nothing pushes on it, and full under 10 m of head" with scenarios {
   variables = each("TERM=xterm", "TERM=xterm-256color NO_COLOR=1")
@@ -13,8 +13,7 @@ test "the base is blank where nothing pushes on it, and full under 10 m of head"
 
   scenarios.run(program.main, autostart: false, () => {
     running = start_command(variables, has_terminal: true)
-    press(running, keys, "Uplift {uplift} kN/m")
-    screen = screen_of(running)
+    screen = press_and_wait(running, keys, "Uplift {uplift} kN/m")
     expect screen.lines()[5].char_list()[4 + 28..4 + 48] == base.char_list()
   })
 }

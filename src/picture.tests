@@ -1,10 +1,9 @@
 // These tests read drawn designs back off the screen, and take no position from the Layout.
 import system { FakeDisk }
-import extra/term_ui as ui
 import ./app { App }
 import ./darcy
+import ./driver { Driver }
 import ./sketches { channel, engineered }
-import ./view
 
 with Fs, Disk, FileInfo, FileControl = FakeDisk.new()
 
@@ -29,19 +28,17 @@ fn Sighting.cell(self, spot: Spot) -> List<Char> {
   seen
 }
 
-// Runs the whole view, and finds the ground by the cursor.
-fn look_at(take state: App, size: (Int, Int), zoom: Int) -> Sighting {
-  var session = ui.Session.new(size)
-  screen = session.render((edit provider) => with ui.View = edit provider {
-    view.show(edit state, "designs.json")
-  })
+// Finds the ground on the board by its cursor.
+fn Sighting.of(take state: App, size: (Int, Int), zoom: Int) -> Sighting {
+  var run = Driver.new(state, size)
+  screen = run.frame()
 
   // The title is above the picture, and six lines are below it.
   glyphs = screen.text().lines()[1..size.1 - 6].map(line => line.pad_end(size.0).char_list())
   expect glyphs.sum(line => line.count(glyph => glyph == '+')) == zoom * zoom
   y = glyphs.find_where(line => line.has('+')) else panic("there's no cursor")
   x = glyphs[y].find('+') else panic("there's no cursor")
-  cursor = state.editor.cursor
+  cursor = run.state.editor.cursor
   Sighting { glyphs, zoom, left: x - cursor.column * zoom, top: y - cursor.row * zoom }
 }
 
@@ -107,7 +104,7 @@ test "at each size, no line is on a wall, and just the ground with no reading is
 ) {
   drawing = drawing_of(engineered(seed), cursor)
   for (size, zoom) in sizes {
-    seen = look_at(App { editor: drawing, coloring }, size, zoom)
+    seen = Sighting.of(App { editor: drawing, coloring }, size, zoom)
     expect grid.all_spots.all(spot => seen.cell(spot).size == zoom * zoom)
     check_ground(seen, drawing, coloring)
   }
@@ -123,7 +120,7 @@ test "the same holds of the part that a small terminal shows" (
   size: (SmallWidth, SmallHeight),
 ) {
   drawing = drawing_of(engineered(seed), cursor)
-  seen = look_at(App { editor: drawing, coloring }, (size.0, size.1), 1)
+  seen = Sighting.of(App { editor: drawing, coloring }, (size.0, size.1), 1)
   expect seen.cell(cursor) == ['+']
   check_ground(seen, drawing, coloring)
 }
@@ -132,7 +129,8 @@ test "in a narrow terminal the scale has its columns to itself" (
   cursor: Spot,
   columns: SmallWidth,
 ) {
-  seen = look_at(App { editor: drawing_of(Design.on(:clay), cursor) }, (min(columns, 80), 24), 1)
+  seen =
+    Sighting.of(App { editor: drawing_of(Design.on(:clay), cursor) }, (min(columns, 80), 24), 1)
   for y, line in seen.glyphs {
     label = if y % 2 == 0 { "{8 - 2 * y}_" } else { "" }
     expect line[..4] == label.pad_start(4).char_list()
@@ -151,7 +149,7 @@ fn bar_height(glyph: Char) -> Int {
 test "the bars in the base show the head under each column, or that it has no reading" (seed: u64) {
   drawing = Editor.new(engineered(seed))
   (settled, (size, zoom)) = (drawing.study.settled, sizes[each(0, 3)])
-  seen = look_at(App { editor: drawing }, size, zoom)
+  seen = Sighting.of(App { editor: drawing }, size, zoom)
   for x in settled.plan.dam.heel * zoom..(settled.plan.dam.toe + 1) * zoom {
     glyph = seen.glyph(x, -1) else panic("the base is off the screen")
     if head_on_base(settled, x / zoom) is some(head) {
@@ -192,7 +190,7 @@ test "the column of the worst heave is marked just above the ground, unless that
 ) {
   drawing = Editor.new(engineered(seed))
   ((size, zoom), found) = (sizes[each(0, 3)], drawing.study.results.final?.heave)
-  seen = look_at(App { editor: drawing }, size, zoom)
+  seen = Sighting.of(App { editor: drawing }, size, zoom)
   marked = if darcy.heave_factor(drawing.study.settled) < 1.5 - 1e-12 {
     found?.place?.column
   } else {
@@ -241,7 +239,7 @@ test "at each zoom, every dot is on a line, and the lines have no gaps" (seed: u
   drawing = Editor.new(each(Design.sample(), engineered(seed)))
   steps = drawing.study.lines.flat_map(line => line.steps)
   for (size, zoom) in [sizes[0]] + sizes[3..] {
-    seen = look_at(App { editor: drawing }, size, zoom)
+    seen = Sighting.of(App { editor: drawing }, size, zoom)
     for spot, crossings in steps.group_by(step => step.spot) {
       (dots, paths) = (seen.dots(spot), crossings.map(step => places_along(step, zoom)))
 
@@ -261,7 +259,7 @@ test "at each zoom, every dot is on a line, and the lines have no gaps" (seed: u
 test "each line has an arrow where it meets the surface, unless a mark hides it" (seed: u64) {
   drawing = Editor.new(each(Design.sample(), engineered(seed)))
   for (size, zoom) in [sizes[0], sizes[4]] {
-    seen = look_at(App { editor: drawing }, size, zoom)
+    seen = Sighting.of(App { editor: drawing }, size, zoom)
     for line in drawing.study.lines {
       (first, last) = (line.steps[0], line.steps[line.steps.size - 1])
       for (spot, point) in [(first.spot, first.from), (last.spot, last.to)] {
@@ -279,7 +277,7 @@ test "at each size, the scale marks true heights, and each water stands at its l
 ) {
   drawing = Editor.new(Design { ..Design.sample(), reservoir, tailwater })
   for (size, zoom) in [sizes[0], sizes[4]] {
-    seen = look_at(App { editor: drawing }, size, zoom)
+    seen = Sighting.of(App { editor: drawing }, size, zoom)
 
     // A mark underlines the row above its height.
     for meters in -24..=8 by 4 {

@@ -1,29 +1,13 @@
-// A Session runs the view with no terminal.
 import io
 import system { FakeDisk }
+import ./driver { Driver, path, screen_after }
 import ./shelf_file
 import ./sketches { engineered }
 
 with Fs, Disk, FileInfo, FileControl = FakeDisk.new()
 
-const path: Path = "designs.json"
-
-// Returns the text on the screen after these keys are typed.
-fn screen_after(keys: Str, size: (Int, Int) = (80, 24)) -> Text {
-  var state = App.new(shelf_file.load(path))
-  type_into(edit state, keys, size)
-}
-
-// The same, for a run that has started already.
-fn type_into(edit state: App, keys: Str, size: (Int, Int) = (80, 24)) -> Text {
-  var session = ui.Session.new(size)
-  session.send_keys(keys, uses_alt: false)
-  frame = session.render((edit provider) => with ui.View = edit provider { show(edit state, path) })
-  frame.text()
-}
-
 test "the first screen shows the dam, its waters and the ground" {
-  lines = screen_after("").lines().map(line => Text(line))
+  lines = screen_after("").lines()
   expect lines[0].contains("reservoir 8.0 m  tailwater 1.0 m")
   expect lines[5].contains("~".repeat(28) + "▇")
   expect lines[5].contains("▂" + "▄".repeat(28))
@@ -38,8 +22,8 @@ test "it shows the water's lines, and the figures as final" {
 }
 
 test "the lines and figures shift with each change" {
-  before = screen_after("").lines().map(line => Text(line))
-  after = screen_after(each(" ", "pjj", "4jjr", "6H ", "L>")).lines().map(line => Text(line))
+  before = screen_after("").lines()
+  after = screen_after(each(" ", "pjj", "4jjr", "6H ", "L>")).lines()
   expect after[9..15] != before[9..15] and after[19] != before[19]
 }
 
@@ -51,12 +35,12 @@ test "the exit gradient is called safe, marginal or boiling" {
 
 // The bar under the picture.
 fn verdict_after(keys: Str, columns: Int = 80) -> Text {
-  var state = App {}, session = ui.Session.new((columns, 24))
-  session.send_keys(keys, uses_alt: false)
-  frame = session.render((edit provider) => with ui.View = edit provider { show(edit state, path) })
+  var run = Driver.start((columns, 24))
+  _ = run.press(keys)
+  frame = run.frame()
   bar = frame.runs()[18][0]
   expect bar.style.bold and bar.style.reverse
-  expect not frame.runs()[19].any(run => run.style.reverse)
+  expect not frame.runs()[19].any(piece => piece.style.reverse)
   bar.text.trim()
 }
 
@@ -128,17 +112,16 @@ test "in any design, the cursor reads its own cell" (seed: u64) {
 test "each number paints what README.md says, and is marked in the palette" {
   (key, name) =
     each((1, "gravel"), (2, "sand"), (3, "silt"), (4, "clay"), (5, "wall"), (6, "drain"))
-  var state = App {}, session = ui.Session.new((80, 24))
-  session.send_keys("{key} ", uses_alt: false)
-  frame = session.render((edit provider) => with ui.View = edit provider { show(edit state, path) })
-  expect frame.text().contains("At 47 m, 1 m deep: {name},")
-  expect frame.runs()[21].filter(run => run.style.reverse).map(run => run.text) == ["{key} {name}"]
+  var run = Driver.start()
+  expect run.press("{key} ").contains("At 47 m, 1 m deep: {name},")
+  marked = run.frame().runs()[21].filter(piece => piece.style.reverse)
+  expect marked.map(piece => piece.text) == ["{key} {name}"]
 }
 
 test "< moves the heel and > the toe" {
-  var state = App {}
-  _ = type_into(edit state, "H<LL>")
-  expect state.editor.plan().dam == design.Dam { heel: 39, toe: 55 }
+  var run = Driver.start()
+  _ = run.press("H<LL>")
+  expect run.state.editor.plan().dam == design.Dam { heel: 39, toe: 55 }
 }
 
 test "a box says how large it is" { expect screen_after("bHj").contains("BOX 9×4 m") }
@@ -177,7 +160,7 @@ test "v shows the head in each cell, and none where there's no reading" {
 }
 
 test "a large terminal gets a larger picture" {
-  lines = screen_after("", (160, 41)).lines().map(line => Text(line))
+  lines = screen_after("", (160, 41)).lines()
   expect lines[9].contains("~".repeat(56) + "█") and lines[34].contains("-".repeat(152))
 }
 
@@ -241,10 +224,9 @@ test "however long the path, each failure to use the file says why" (length: u8)
   io.make_folders(file)
 
   (keys, message) = each(("+s\r", "Not saved"), ("c", "Can't read"), ("cjdy", "Not deleted"))
-  var state = App.new(shelf_file.load(path)), session = ui.Session.new((80, 24))
-  session.send_keys(keys, uses_alt: false)
-  frame = session.render((edit provider) => with ui.View = edit provider { show(edit state, file) })
-  expect frame.text().lines().any(line => line.starts_with(message) and line.contains("a folder"))
+  var run = Driver { ..Driver.start(), file }
+  screen = run.press(keys)
+  expect screen.lines().any(line => line.starts_with(message) and line.contains("a folder"))
 }
 
 test "with a long path, the screen still says why the file can't be used" {
@@ -252,10 +234,9 @@ test "with a long path, the screen still says why the file can't be used" {
   file: Path = "{folder}/dams.json"
   io.make_folders(file)
 
-  var state = App.new(shelf_file.load(path)), session = ui.Session.new((80, 24))
-  session.send_keys("+s\r", uses_alt: false)
-  frame = session.render((edit provider) => with ui.View = edit provider { show(edit state, file) })
-  expect frame.text().contains("Not saved: ") and frame.text().contains("it's a folder")
+  var run = Driver { ..Driver.start(), file }
+  screen = run.press("+s\r")
+  expect screen.contains("Not saved: ") and screen.contains("it's a folder")
 }
 
 test "a suggested name is never one that's taken" {
@@ -266,32 +247,31 @@ test "a suggested name is never one that's taken" {
 
 test "a design that another run changes during the question isn't replaced unseen" {
   _ = screen_after("sa\r")
-  var state = App.new(shelf_file.load(path))
-  _ = type_into(edit state, "+sa\r")
+  var run = Driver.start()
+  _ = run.press("+sa\r")
   _ = screen_after("-sa\ry")
 
-  expect type_into(edit state, "y").contains("Replace?") and saved_reservoir("a") == 750
-  expect type_into(edit state, "y").contains("Saved as a.") and saved_reservoir("a") == 850
+  expect run.press("y").contains("Replace?") and saved_reservoir("a") == 750
+  expect run.press("y").contains("Saved as a.") and saved_reservoir("a") == 850
 }
 
 test "a file that's damaged while the program runs is reported, and left alone" {
   _ = screen_after("sa\r")
-  var state = App.new(shelf_file.load(path))
-  Fs.files["designs.json"] = copy "notes".bytes
+  var run = Driver.start()
+  Fs.files["seepage.json"] = copy "notes".bytes
   (keys, message) = each(
     ("+sb\r", "Not saved, as the file is damaged"),
     ("c", "The file is damaged"),
     ("cjdy", "Not deleted, as the file is damaged"),
   )
 
-  expect type_into(edit state, keys).contains(message) and Fs.files["designs.json"] == "notes"
+  expect run.press(keys).contains(message) and Fs.files["seepage.json"] == "notes"
 }
 
 fn quits_after(keys: Str) -> Bool {
-  var state = App.new(shelf_file.load(path)), session = ui.Session.new((80, 24))
-  session.send_keys(keys, uses_alt: false)
-  _ = session.render((edit provider) => with ui.View = edit provider { show(edit state, path) })
-  session.has_quit()
+  var run = Driver.start()
+  _ = run.press(keys)
+  run.session.has_quit()
 }
 
 test quits_after {
@@ -311,33 +291,33 @@ test "quitting asks only about unsaved work" {
 }
 
 test "q asks if the saved copy has gone since this run saved it" {
-  var state = App {}
-  _ = type_into(edit state, "pJJpsa\r")
+  var run = Driver.start()
+  _ = run.press("pJJpsa\r")
   _ = screen_after(each("+sa\ry", "cjdy"))
-  screen = type_into(edit state, "q")
+  screen = run.press("q")
   expect screen.contains("This design isn't saved.") and not screen.contains("Saved as a.")
 }
 
 test "q asks if the file has been damaged since this run saved to it" {
-  var state = App {}
-  _ = type_into(edit state, "pJJpsa\r")
-  Fs.files["designs.json"] = copy "notes".bytes
-  expect type_into(edit state, each("q", "cq")).contains("This design isn't saved.")
+  var run = Driver.start()
+  _ = run.press("pJJpsa\r")
+  Fs.files["seepage.json"] = copy "notes".bytes
+  expect run.press(each("q", "cq")).contains("This design isn't saved.")
 }
 
 // What can happen to a design and its file while a run is open.
 type Happening = draw | undo | save | compare | other_replaces | other_deletes | damage | removal
 
-fn go_through(edit state: App, happening: Happening) {
+fn go_through(edit run: Driver, happening: Happening) {
   match happening {
-    :draw => _ = type_into(edit state, "l ")
-    :undo => _ = type_into(edit state, "u")
-    :save => _ = type_into(edit state, "sa\ry")
-    :compare => _ = type_into(edit state, "cc")
+    :draw => _ = run.press("l ")
+    :undo => _ = run.press("u")
+    :save => _ = run.press("sa\ry")
+    :compare => _ = run.press("cc")
     :other_replaces => _ = screen_after("+sa\ry") catch _ { "" }
     :other_deletes => _ = screen_after("cjdy") catch _ { "" }
-    :damage => Fs.files["designs.json"] = copy "notes".bytes
-    :removal => _ = Fs.files.swap_remove("designs.json")
+    :damage => Fs.files["seepage.json"] = copy "notes".bytes
+    :removal => _ = Fs.files.swap_remove("seepage.json")
   }
 }
 
@@ -351,14 +331,14 @@ fn can_be_had_again(plan: Design) -> Bool {
 test "whatever happens to the file, I'm warned just when I drop a design that it doesn't hold" (
   happenings: [Happening; 4],
 ) {
-  var state = App {}
-  _ = type_into(edit state, " sa\r")
-  for happening in happenings { go_through(edit state, happening) }
+  var run = Driver.start()
+  _ = run.press(" sa\r")
+  for happening in happenings { go_through(edit run, happening) }
 
-  is_at_risk = not can_be_had_again(state.editor.plan())
+  is_at_risk = not can_be_had_again(run.state.editor.plan())
   for (keys, warning) in [("q", "Quit?"), ("cq", "Quit?"), ("n", "wasn't saved")] {
-    var trial = copy state
-    expect type_into(edit trial, keys).contains(warning) == is_at_risk
+    var trial = copy run
+    expect trial.press(keys).contains(warning) == is_at_risk
   }
 }
 
@@ -397,13 +377,13 @@ test "a saved design is deleted only after a yes" {
 
 test "a design that another run has changed isn't deleted unseen" {
   _ = screen_after("sa\r")
-  var state = App.new(shelf_file.load(path))
-  seen = state.compared()[1]
+  var run = Driver.start()
+  seen = run.state.compared()[1]
   _ = screen_after("+sa\ry")
 
-  state.delete(path, seen)
-  expect state.notice.starts_with("Not deleted") and saved_reservoir("a") == 850
-  expect state.compared()[1].plan().reservoir == 850
+  run.state.delete(path, seen)
+  expect run.state.notice.starts_with("Not deleted") and saved_reservoir("a") == 850
+  expect run.state.compared()[1].plan().reservoir == 850
 }
 
 test "the help fits on the screen, and takes the keys until it's closed" {

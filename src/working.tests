@@ -1,21 +1,11 @@
 import system { FakeDisk }
 import ./app { App }
+import ./driver { Driver, screen_after }
 import ./editor { Editor }
 import ./results { Balance }
 import ./sketches { engineered, sound_figures }
-import ./view
 
 with Fs, Disk, FileInfo, FileControl = FakeDisk.new()
-
-fn screen_after(keys: Str, take state: App = App {}, columns: Int = 80) -> Text {
-  var session = ui.Session.new((columns, 24))
-  session.send_keys(keys, uses_alt: false)
-  session
-    .render((edit provider) => with ui.View = edit provider {
-      view.show(edit state, "designs.json")
-    })
-    .text()
-}
 
 // Types the keys and then f, and looks for each of these on the page.
 fn check_page(keys: Str, phrases: [Str]) {
@@ -119,7 +109,8 @@ test "the page takes the keys until it's closed" {
 }
 
 test "the whole page fits in 60 columns" (seed: u64) {
-  screen = screen_after("f", App { editor: Editor.new(engineered(seed)) }, 60)
+  var run = Driver.new(App { editor: Editor.new(engineered(seed)) }, (60, 24))
+  screen = run.press("f")
   page = screen.lines().filter(line => line.starts_with("│")).join("\n")
   expect page.contains("Exit gradient") and page.contains("f close") and not page.contains("…")
 }
