@@ -4,15 +4,13 @@ import system { FakeDisk }
 import tasks
 import ./design { Design }
 import ./shelf { Shelf }
+import ./sketches { first_line }
 
 with Fs, Disk, FileInfo, FileControl = FakeDisk.new()
 
 const own: Path = "designs.json"
 const other: Path = "other.json"
 const sand = Design.on(:sand)
-
-const first_line = "design,reservoir_m,tailwater_m,verdict,leakage_m3_day_m,uplift_kn_m,"
-  + "exit_gradient,drain_gradient,heave,sliding,highest_safe_level_m"
 
 const old_export: Text = "{first_line}\nold"
 const longer_export: Text = "{first_line}\na longer export"

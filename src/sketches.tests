@@ -1,4 +1,4 @@
-// Designs for the tests.
+// Designs and other samples for the tests.
 import random
 import ./design { Brush, Dam, Design, Soil, Work }
 import ./grid { Column, Row, Spot }
@@ -16,6 +16,10 @@ pub const sound_figures = Figures {
   sliding: Sliding { weight: 3000.0, thrust: 0.0, factor: :ample },
   safe_level: 1000,
 }
+
+// An export's first line. It's spelled out, so that the tests don't take it from the code.
+pub const first_line = "design,reservoir_m,tailwater_m,verdict,leakage_m3_day_m,uplift_kn_m,"
+  + "exit_gradient,drain_gradient,heave,sliding,highest_safe_level_m"
 
 // Paints the rectangle between two (column, row) corners.
 pub fn painted(take plan: Design, from: (Column, Row), to: (Column, Row), brush: Brush) -> Design {
