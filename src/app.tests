@@ -82,23 +82,17 @@ test "a design that another run has changed isn't deleted unseen" {
 test "however long the path, each failure to use the file says why" (length: u8) {
   _ = screen_after("sa\r")
   name = "x".repeat(1 + length % 200)
-  file: Path = "courses/{name}/dams.json"
+  file: Path = each(
+    "courses/{name}/dams.json",
+    "courses/embankment-dams/spring-2027/week-3/group-b/second-attempt/dams.json",
+  )
+
   io.make_folders(file)
 
-  (keys, message) = each(("+s\r", "Not saved"), ("c", "Can't read"), ("cjdy", "Not deleted"))
+  (keys, message) = each(("+s\r", "Not saved: "), ("c", "Can't read"), ("cjdy", "Not deleted"))
   var run = Driver { ..Driver.start(), file }
   screen = run.press(keys)
-  expect screen.lines().any(line => line.starts_with(message) and line.contains("a folder"))
-}
-
-test "with a long path, the screen still says why the file can't be used" {
-  folder: Path = "courses/embankment-dams/spring-2027/week-3/group-b/second-attempt"
-  file: Path = "{folder}/dams.json"
-  io.make_folders(file)
-
-  var run = Driver { ..Driver.start(), file }
-  screen = run.press("+s\r")
-  expect screen.contains("Not saved: ") and screen.contains("it's a folder")
+  expect screen.lines().any(line => line.starts_with(message) and line.contains("it's a folder"))
 }
 
 test "a file that's damaged while the program runs is reported, and left alone" {
