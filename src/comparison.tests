@@ -52,6 +52,23 @@ test "the picture follows the selection down a table that scrolls" {
   expect shows_picture(run.press("c" + "j".repeat(11)), 10, plans[11], :soils)
 }
 
+// The words of the table's row for a design.
+fn row_for(screen: Str, name: Str) -> List<Text> {
+  line = screen.lines().first_where(line => line.starts_with(name)) else return []
+  line.words().map(word => Text(word))
+}
+
+test "saved designs are compared, and the best of each column is marked" {
+  _ = screen_after("splain\rpJJpswalled\ruuuKKH6pllpsdrained\r")
+  screen = screen_after("c")
+  expect row_for(screen, "plain")
+    == ["plain", "8.0/1.0", "marginal", "23.5", "678", "0.471", "*none"]
+  expect row_for(screen, "walled").map(word => word.starts_with("*"))
+    == [false, false, false, true, false, true, true]
+  expect row_for(screen, "drained")[3..] == ["29.3", "*404", "0.141", "0.426"]
+  expect not screen.contains("levels differ") and screen_after("+c").contains("levels differ")
+}
+
 fn verdict_word(plan: Design) -> Text {
   wording.word(verdict.of(Study.of(plan).results)?.grade else panic("it isn't final"))
 }

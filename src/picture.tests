@@ -2,7 +2,7 @@
 import system { FakeDisk }
 import ./app { App }
 import ./darcy
-import ./driver { Driver }
+import ./driver { Driver, screen_after }
 import ./sketches { channel, engineered }
 
 with Fs, Disk, FileInfo, FileControl = FakeDisk.new()
@@ -319,4 +319,49 @@ test "a box is shaded from its corner to the cursor" {
   for action in [editor.Action.toggle_box, :leap(:right), :leap(:bottom)] { drawing.apply(action) }
   shaded = runs_of(drawing).filter(run => run.style.background == tiles.selection_color)
   expect shaded.sum(run => run.text.char_count()) == 9 * 4 - 2  // Two corners have a cursor.
+}
+
+// The rest of these tests draw particular designs by their keys.
+
+test "ground that's walled in is crossed out, and has no reading" {
+  screen = screen_after("bHJ lkbllllllkx")
+  expect screen.count("╳") == 7 * 2 - 1  // The cursor covers one.
+  expect screen.contains("At 46 m, 3 m deep: sand, cut off from all water, no reading")
+}
+
+test "v shows the head in each cell, and none where there's no reading" {
+  screen = screen_after("pJJJJpHHHv")
+  expect screen.lines()[10].contains("8".repeat(47) + "█" + "1".repeat(28))
+  expect screen_after("bHJ lkbllllllkxv").count("╳") == 7 * 2 - 1
+  expect screen_after("vv") == screen_after("")
+}
+
+test "a large terminal gets a larger picture" {
+  lines = screen_after("", (160, 41)).lines()
+  expect lines[9].contains("~".repeat(56) + "█") and lines[34].contains("-".repeat(152))
+}
+
+test "a small terminal keeps the cursor in view" {
+  screen = screen_after(each("", "HHHHHH", "LLLLJJJJ"), (40, 14))
+  expect screen.lines()[1..8].any(line => line.contains("+"))
+}
+
+test "arrows show which way the water goes, and a mark where it comes out most steeply" {
+  surface = Text(screen_after("j").lines()[6])
+  (upstream, some(downstream)) = surface.cut_text("█") else panic("there's no wall")
+  expect upstream.count("↓") == 8 and downstream.contains("↑")
+  expect surface.char_list()[4 + 48] == '▲'
+
+  swapped = Text(screen_after("j" + "-".repeat(15)).lines()[6])
+  expect swapped.char_list()[4 + 27] == '▲' and swapped.char_list()[4 + 48] == '↓'
+}
+
+test "clay under a skin of sand is marked for heave, until the reservoir is lowered" {
+  expect screen_after("j4r").lines()[5].char_list().find('!') == 4 + 48
+  expect not screen_after("j4r-").contains("!")
+}
+
+test "the base shows where its uplift has no reading" {
+  screen = screen_after("pJJJJpHpKKKK")
+  expect screen.lines()[5].contains("?".repeat(7)) and screen.contains("+ kN/m")
 }

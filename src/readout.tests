@@ -1,8 +1,13 @@
+import system { FakeDisk }
+import ./driver { Driver, screen_after }
 import ./grid { Spot }
 import ./results { Balance, Gradient, Uplift }
 import ./sketches { sound_figures }
 
-// The lines for these results, on a screen of 80 columns.
+with Fs, Disk, FileInfo, FileControl = FakeDisk.new()
+
+// The lines for these results, in 80 columns. They're drawn by themselves, since no keys lead a
+// Driver to results that are made up.
 fn lines_for(found: Results) -> Text {
   var session = ui.Session.new((80, 2))
   session.render((edit provider) => with ui.View = edit provider { show(found) }).text()
@@ -42,4 +47,47 @@ test "the longest results fit in 80 columns" {
   longest = Figures { ..figures, leakage, uplift, exit: steep, drain: steep }
   expect not lines_for(Results.new(Balance { inflow: leakage, outflow: leakage }, longest))
     .contains("…")
+}
+
+test "the exit gradient is called safe, marginal or boiling" {
+  expect screen_after("pJJp").contains("Exit gradient 0.092 safe")
+  expect screen_after("").contains("Exit gradient 0.471 marginal")
+  expect screen_after("4r").contains("soil boils!")
+}
+
+test "a gradient just inside marginal isn't printed as one that boils or is safe" {
+  expect screen_after("nl>hhhhhh<-").contains("Exit gradient 0.999 marginal")     // 0.99994
+  expect screen_after("nHHHll<pJjjp--").contains("Exit gradient 0.334 marginal")  // 0.33345
+}
+
+// The bar under the picture.
+fn verdict_after(keys: Str, columns: Int = 80) -> Text {
+  var run = Driver.start((columns, 24))
+  _ = run.press(keys)
+  frame = run.frame()
+  bar = frame.runs()[18][0]
+  expect bar.style.bold and bar.style.reverse
+  expect not frame.runs()[19].any(piece => piece.style.reverse)
+  bar.text.trim()
+}
+
+test verdict_after {
+  ""                              => "MARGINAL: exit gradient"
+  "pJJp"                          => "SAFE"
+  "j4r"                           => "MARGINAL: heave"
+  "j4r-"                          => "SAFE"
+  "nlbLl "                        => "FAILS: heave"
+  "nlbLl Hh6 "                    => "SAFE"
+  "nlbLLLL "                      => "FAILS: heave"
+  "npJJJJp"                       => "SAFE"
+  "npJJJJp++++"                   => "FAILS: sliding"
+  "nbHj lkxlx"                    => "UNKNOWN: sliding"
+  "n--------------"               => "SAFE"
+  "n--------------]]]]]]]]]]]]]]" => "MARGINAL: exit gradient"
+}
+
+test "the longest verdict is whole at 60 columns, and so is each hint beside it" {
+  (keys, columns) = ("nHh<Lll ", each(60..=80))
+  expect verdict_after(keys, columns) == "MARGINAL: exit gradient, heave, sliding"
+  expect not screen_after(keys, (columns, 24)).lines()[18].contains("…")
 }
