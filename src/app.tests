@@ -22,6 +22,18 @@ test "a saved design is replaced only after a yes" {
   expect screen_after("+sa\ry").contains("Saved as a.") and saved_reservoir("a") == 850
 }
 
+test "the same design is saved again without a question, and a name's case matters" {
+  var run = Driver.start()
+  again = run.press("sa\rsa\r")
+  expect again.lines().has("Saved as a.") and not again.contains("Replace?")
+
+  upper = run.press("sA\r")
+  expect upper.starts_with("Seepage: A ") and not upper.contains("Replace?")
+
+  _ = run.press("+sa\ry")
+  expect saved_names() == ["a", "A"] and saved_reservoir("a") == 850 and saved_reservoir("A") == 800
+}
+
 test "a save that fails says so, and the design still counts as unsaved" {
   Fs.free_bytes = 0
   screen = screen_after("+s\r")

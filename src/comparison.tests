@@ -69,6 +69,13 @@ test "saved designs are compared, and the best of each column is marked" {
   expect not screen.contains("levels differ") and screen_after("+c").contains("levels differ")
 }
 
+test "with nothing saved there's one row, which isn't marked, and a line that says how to save" {
+  lines = screen_after("c").lines()
+  expect lines[2].starts_with("(being drawn) ") and not lines[2].contains("*")
+  expect lines.count(line => line.contains("8.0/1.0")) == 1
+  expect lines.has("No design is saved yet. Go back, and press s to save one.")
+}
+
 fn verdict_word(plan: Design) -> Text {
   wording.word(verdict.of(Study.of(plan).results)?.grade else panic("it isn't final"))
 }

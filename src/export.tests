@@ -65,6 +65,12 @@ test line_after {
   ""           => "(being drawn),8.0,1.0,marginal,23.5,678,0.471,none,3.11,3.00,5.5"
   "nbHj lkxlx" => "(being drawn),8.0,1.0,unknown,28.4,926+,0.253,none,3.43,no reading,none"
   "npJJJJp"    => "(being drawn),8.0,1.0,safe,0,1491,none,none,>100,1.95,8.5"
+  "jj5r"       => "(being drawn),8.0,1.0,unknown,0,255+,none,none,>100,no reading,none"
+}
+
+test "a name that looks like a formula is exported as it is, as is water that runs backward" {
+  _ = screen_after("n{"-".repeat(16)}{"]".repeat(18)}s=1+1\rce\r")
+  expect exported().last() == "=1+1,0.0,10.0,marginal,48.3,981,0.930,none,1.58,1.64,10.0"
 }
 
 test "an export leaves the comparison as it was, saves nothing, and is replaced by the next" {

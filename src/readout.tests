@@ -82,6 +82,7 @@ test verdict_after {
   "npJJJJp"                       => "SAFE"
   "npJJJJp++++"                   => "FAILS: sliding"
   "nbHj lkxlx"                    => "UNKNOWN: sliding"
+  "jj5r"                          => "UNKNOWN: sliding"
   "n--------------"               => "SAFE"
   "n--------------]]]]]]]]]]]]]]" => "MARGINAL: exit gradient"
 }

@@ -1,6 +1,6 @@
 // The board as a whole, and the lines that view.stet draws itself.
 import system { FakeDisk }
-import ./driver { path, screen_after }
+import ./driver { Driver, path, screen_after }
 import ./shelf_file
 import ./sketches { engineered }
 
@@ -34,6 +34,13 @@ test "a wall down to the bedrock stops the water" {
   expect not screen.chars.any(char => char is '⠁'..='⣿')
 }
 
+test "a drain under the toe reads the tailwater's level, and makes the design safe" {
+  lines = screen_after("6 ").lines()
+  expect lines[18].starts_with(" SAFE ")
+  expect lines[19] == "Leakage 25.0 m³/day/m  Uplift 597 kN/m  Exit gradient 0.096 safe"
+  expect lines[22] == "At 47 m, 1 m deep: drain, head 1.00 m, pressure 19.6 kPa"
+}
+
 test "the cursor reads the head and the pressure" {
   expect screen_after("pJJJJpl")
     .contains("At 48 m, 23 m deep: silt, head 1.00 m, pressure 235.4 kPa")
@@ -61,6 +68,32 @@ test "in any design, the cursor reads its own cell" (seed: u64) {
 }
 
 test "a box says how large it is" { expect screen_after("bHj").contains("BOX 9×4 m") }
+
+test "the line of soils ends in the tool, and the title's line has a legend for the heads" {
+  var run = Driver.start()
+  expect run.press("p").lines()[21].ends_with("6 drain  PEN DOWN")
+  expect run.press("b").lines()[21].ends_with("6 drain  BOX 1×2 m")
+  expect run.press("\x1b").lines()[21].ends_with("6 drain")
+  expect run.press("v").lines()[0].contains("head 0123456789 m")
+}
+
+// The line above the last.
+fn status_after(keys: Str) -> Text { screen_after(keys).lines()[22] }
+
+test status_after {
+  "u"     => "There's nothing to undo."
+  "U"     => "There's nothing to redo."
+  "l<"    => "The dam's heel has to be upstream of its toe."
+  "LLLL>" => "Each water needs a bed, so the dam can't reach the end of the section."
+  "+++++" => "The water can't be higher than the dam."
+}
+
+test "a key that means nothing leaves the message, and a move replaces it" {
+  var run = Driver.start()
+  refused = run.press("u")
+  expect run.press("7") == refused and run.press("0") == refused
+  expect run.press("j").lines()[22] == "At 47 m, 3 m deep: sand, head 1.98 m, pressure 48.9 kPa"
+}
 
 test "any size can be drawn" (columns: u8, rows: u8) {
   _ = screen_after("bHJ", (columns, rows / 2))
