@@ -1,7 +1,5 @@
 // A factor of safety, which is what holds something in place over what would move it.
-
-// What a check can earn, from worst to best.
-pub type Grade = failing | unknown | marginal | safe
+import ./grade { Grade }
 
 // It's counted in hundredths, so that its digits and its grade come from the same number.
 pub type Factor =

@@ -4,12 +4,12 @@ import extra/tui { Frame, Style }
 import ./braille
 import ./design { Dam, Design }
 import ./editor { Editor }
+import ./exit_gradient
 import ./flow_lines { Point }
 import ./field { Field }
 import ./grid { Spot }
 import ./results
 import ./study { Study }
-import ./wording
 import ./tiles { Coloring, Tile }
 
 // The columns that the scale on the left takes.
@@ -215,7 +215,7 @@ fn draw_arrows(edit frame: Frame, layout: Layout, shown: Study, coloring: Colori
   steepest = shown.results.final?.exit else return
   for (x, y) in layout.places(steepest.spot) {
     if y == 0 {
-      layout.put(edit frame, (x, y), tiles.steepest_exit(wording.risk(steepest)))
+      layout.put(edit frame, (x, y), tiles.steepest_exit(exit_gradient.risk(steepest)))
     }
   }
 }

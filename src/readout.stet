@@ -1,6 +1,7 @@
 // The verdict and the two lines of results under the picture.
 import extra/term_ui as ui
 import extra/tui { Run, Style }
+import ./exit_gradient
 import ./results { Figures, Gradient, Results }
 import ./verdict
 import ./wording
@@ -10,7 +11,7 @@ pub fn banner(found: Results) {
   given = verdict.of(found) else return ui.label("No verdict", width: :fit)
   var text = wording.word(given.grade).upper_ascii()
   if not given.checks.is_empty() {
-    text += ": " + given.checks.map(check => check.title).join(", ")
+    text += ": " + given.checks.map(wording.check_name).join(", ")
   }
 
   style = Style { color: wording.color(given.grade), bold: true, reverse: true }
@@ -52,11 +53,11 @@ fn figure_runs(figures: Figures) -> List<Run> {
 
 fn exit_runs(exit: Gradient?) -> List<Run> {
   if exit is none { return [Run { text: "  No exit gradient" }] }
-  risk = wording.risk(exit)
+  risk = exit_gradient.risk(exit)
   [
     Run { text: "  Exit gradient " },
     strong(wording.gradient(exit)),
-    Run { text: " {risk.note}", style: Style { color: wording.color(risk.grade) } },
+    Run { text: " {wording.risk_note(risk)}", style: Style { color: wording.color(risk.grade) } },
   ]
 }
 

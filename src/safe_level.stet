@@ -1,12 +1,12 @@
 // Finds how high the reservoir can be with the design still safe.
 import ./design { Design, Level }
+import ./exit_gradient
 import ./field { Field }
 import ./heave
 import ./results
 import ./sliding
 import ./study { Study }
 import ./verdict
-import ./wording
 
 const step_cm = 50
 
@@ -39,7 +39,7 @@ pub fn highest(settled: Field) -> Level? {
 fn is_safe(settled: Field) -> Bool {
   sliding.check(settled.plan, results.uplift_of(settled)).factor is some(found)
     and found.grade() is :safe
-    and wording.risk(results.exit_of(settled)) is :safe
+    and exit_gradient.risk(results.exit_of(settled)) is :safe
     and heave.check(settled).factor.grade() is :safe
     and results.balance_of(settled).agrees()
 }

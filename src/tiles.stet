@@ -2,10 +2,11 @@
 // terminals that show no colors.
 import extra/tui { Color, Style }
 import ./design { Cell, Level }
-import ./factor { Grade }
+import ./exit_gradient { Risk }
 import ./field { Field }
+import ./grade { Grade }
 import ./grid { Spot }
-import ./wording { Risk }
+import ./wording
 
 // One character of the picture.
 pub data Tile { glyph: Char, ink: Color, paper: Color }

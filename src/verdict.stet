@@ -1,17 +1,13 @@
 // Judges a design by its three checks.
-import ./factor { Grade }
+import ./exit_gradient
+import ./grade { Grade }
 import ./results { Figures, Results }
-import ./wording
 
-pub table Check | title: Str {
-  exit          | "exit gradient"
-  heave         | "heave"
-  sliding       | "sliding"
-}
+pub type Check = exit | heave | sliding
 
 pub fn Check.grade(self, figures: Figures) -> Grade {
   match self {
-    :exit => wording.risk(figures.exit).grade
+    :exit => exit_gradient.risk(figures.exit).grade
     :heave => figures.heave.factor.grade()
     :sliding => if figures.sliding.factor is some(found) { found.grade() } else { :unknown }
   }
@@ -27,7 +23,7 @@ pub fn of(found: Results) -> Verdict? {
   // A design is called safe just when its results are final and all three checks are safe.
   claim (result?.grade == :safe)
     == (found.final is some(figures)
-      and wording.risk(figures.exit) is :safe
+      and exit_gradient.risk(figures.exit) is :safe
       and figures.heave.factor.grade() is :safe
       and figures.sliding.factor is some(against_sliding)
       and against_sliding.grade() is :safe)

@@ -2,9 +2,11 @@
 import io
 import extra/tui { Color }
 import ./design { Level }
-import ./factor { Grade }
+import ./exit_gradient { Risk, risk }
+import ./grade { Grade }
 import ./results { Balance, Gradient, Uplift }
 import ./sliding { Sliding }
+import ./verdict { Check }
 
 // Leakage runs from thousands down to millionths, so it's given to three digits, wherever they are.
 pub fn amount(value: F64) -> Text {
@@ -53,27 +55,16 @@ pub table color(grade: Grade) -> Color {
   :safe     => :green
 }
 
-// Most soils are lifted at a gradient of about 1, and designers keep below a third of that.
-pub table Risk | note: Str     | grade: Grade {
-  safe         | "safe"        | :safe
-  marginal     | "marginal"    | :marginal
-  boiling      | "soil boils!" | :failing
+pub table risk_note(given: Risk) -> Str {
+  :safe     => "safe"
+  :marginal => "marginal"
+  :boiling  => "soil boils!"
 }
 
-// A gradient that is exactly on a limit can come out of the solver a hair to either side of it.
-const rounding = 1e-12
-
-pub fn risk(exit: Gradient?) -> Risk {
-  claim if exit is none { result is :safe }
-  claim if exit?.slope is some(slope) {
-    (if slope <= 1.0 / 3.0 { result is :safe })
-      and (if 0.33333333334 <= slope <= 0.99999999999 { result is :marginal })
-      and (if slope >= 1.0 { result is :boiling })
-  }
-
-  slope = exit?.slope else return :safe
-  if slope >= 1.0 - rounding { return :boiling }
-  if slope > 1.0 / 3.0 + rounding { :marginal } else { :safe }
+pub table check_name(check: Check) -> Str {
+  :exit    => "exit gradient"
+  :heave   => "heave"
+  :sliding => "sliding"
 }
 
 pub fn flows(balance: Balance) -> Text {
