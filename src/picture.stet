@@ -2,11 +2,11 @@
 // one.
 import extra/tui { Frame, Style }
 import ./braille
+import ./checks/exit_gradient
 import ./design { Dam, Design }
 import ./editor { Editor }
-import ./exit_gradient
-import ./flow_lines { Point }
 import ./field { Field }
+import ./flow_lines { Point }
 import ./grid { Spot }
 import ./results
 import ./study { Study }

@@ -1,5 +1,5 @@
 // The measures by which designs are compared.
-import ./factor { Factor }
+import ./checks/factor { Factor }
 import ./results { Results }
 import ./wording
 

@@ -1,7 +1,7 @@
-import ./heave { Heave }
+import ./checks/heave { Heave }
+import ./checks/sliding { Sliding }
 import ./results { Balance, Figures, Uplift }
 import ./sketches { sound_figures }
-import ./sliding { Sliding }
 
 fn made(leakage: F64, force: F64, unread: Size = 0, inflow: F64 = 1.0) -> Results {
   figures = Figures { ..sound_figures, leakage, uplift: Uplift { force, unread } }

@@ -1,7 +1,7 @@
 // The verdict and the two lines of results under the picture.
 import extra/term_ui as ui
 import extra/tui { Run, Style }
-import ./exit_gradient
+import ./checks/exit_gradient
 import ./results { Figures, Gradient, Results }
 import ./verdict
 import ./wording

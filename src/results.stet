@@ -1,11 +1,11 @@
 // The figures by which a design is judged, and the check that they have to pass. Each is for one
 // meter of the dam's length.
+import ./checks/heave { Heave }
+import ./checks/sliding { Sliding }
 import ./design { Design, Level, water_weight }
 import ./field { Field }
 import ./grid { Column, Side, Spot }
-import ./heave { Heave }
 import ./safe_level
-import ./sliding { Sliding }
 
 // How far inflow and outflow may differ, as a part of the smaller.
 pub const tolerance = 1e-4

@@ -1,10 +1,10 @@
 // Finds how high the reservoir can be with the design still safe.
+import ./checks/exit_gradient
+import ./checks/heave
+import ./checks/sliding
 import ./design { Design, Level }
-import ./exit_gradient
 import ./field { Field }
-import ./heave
 import ./results
-import ./sliding
 import ./study { Study }
 import ./verdict
 

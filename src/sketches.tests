@@ -1,10 +1,10 @@
 // Designs and other samples for the tests.
 import random
+import ./checks/heave { Heave }
+import ./checks/sliding { Sliding }
 import ./design { Brush, Dam, Design, Soil, Work }
 import ./grid { Column, Row, Spot }
-import ./heave { Heave }
 import ./results { Figures, Uplift }
-import ./sliding { Sliding }
 
 // Figures that pass every check, for a test to change.
 pub const sound_figures = Figures {

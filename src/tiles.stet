@@ -1,10 +1,10 @@
 // How each part of the cross section looks. Everything has a pattern as well as a color, for
 // terminals that show no colors.
 import extra/tui { Color, Style }
+import ./checks/exit_gradient { Risk }
+import ./checks/grade { Grade }
 import ./design { Cell, Level }
-import ./exit_gradient { Risk }
 import ./field { Field }
-import ./grade { Grade }
 import ./grid { Spot }
 import ./wording
 

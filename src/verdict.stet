@@ -1,6 +1,6 @@
 // Judges a design by its three checks.
-import ./exit_gradient
-import ./grade { Grade }
+import ./checks/exit_gradient
+import ./checks/grade { Grade }
 import ./results { Figures, Results }
 
 pub type Check = exit | heave | sliding

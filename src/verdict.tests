@@ -1,9 +1,9 @@
-import ./factor { Factor }
+import ./checks/factor { Factor }
+import ./checks/heave { Heave }
+import ./checks/sliding { Sliding }
 import ./grid { Spot }
-import ./heave { Heave }
 import ./results { Balance, Gradient }
 import ./sketches { sound_figures }
-import ./sliding { Sliding }
 
 fn verdict_for(slope: F64, heave: F64, sliding: F64?) -> (Grade, Text) {
   figures = Figures {

@@ -1,11 +1,11 @@
 // Puts results and failures into words and numbers for the screen.
 import io
 import extra/tui { Color }
+import ./checks/exit_gradient { Risk, risk }
+import ./checks/grade { Grade }
+import ./checks/sliding { Sliding }
 import ./design { Level }
-import ./exit_gradient { Risk, risk }
-import ./grade { Grade }
 import ./results { Balance, Gradient, Uplift }
-import ./sliding { Sliding }
 import ./verdict { Check }
 
 // Leakage runs from thousands down to millionths, so it's given to three digits, wherever they are.

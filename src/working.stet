@@ -1,11 +1,11 @@
 // The page that shows how the verdict was reached, for a trainee to follow.
 import extra/term_ui as ui
 import extra/tui { Run, Style }
+import ./checks/heave { Heave, soil_holds, wall_holds }
+import ./checks/sliding { dam_weight, friction }
 import ./design { Design, water_weight }
-import ./heave { Heave, soil_holds, wall_holds }
 import ./readout
 import ./results { Figures, Results }
-import ./sliding { dam_weight, friction }
 import ./verdict { Check }
 import ./wording
 

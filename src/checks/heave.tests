@@ -1,6 +1,6 @@
-import ./darcy { is_near }
-import ./design { Design, Soil }
-import ./sketches { engineered, full_cutoff, painted, walled }
+import ../darcy { is_near }
+import ../design { Design, Soil }
+import ../sketches { engineered, full_cutoff, painted, walled }
 
 // The factor as it's printed, and its column and depth.
 fn reading(plan: Design) -> (Text, (Int, Int)?) {

@@ -1,7 +1,7 @@
-import ./darcy { is_near }
-import ./design { Dam }
-import ./field
-import ./sketches { engineered, walled }
+import ../darcy { is_near }
+import ../design { Dam }
+import ../field
+import ../sketches { engineered, walled }
 
 fn sliding_of(plan: Design) -> Sliding {
   check(plan, results.measure(field.settle(plan)).final?.uplift else panic("it isn't final"))

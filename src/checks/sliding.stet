@@ -1,8 +1,8 @@
 // The check that the water can't push the dam along its base. Walls give no help.
-import ./design { Design, water_weight }
+import ../design { Design, water_weight }
+import ../grid
+import ../results { Uplift }
 import ./factor { Factor }
-import ./grid
-import ./results { Uplift }
 
 pub const dam_weight = 150.0  // kN for each meter of base
 pub const friction = 0.4

@@ -1,7 +1,7 @@
-import ./design { Design, Soil }
-import ./field
-import ./grid { Spot }
-import ./sketches { channel }
+import ../design { Design, Soil }
+import ../field
+import ../grid { Spot }
+import ../sketches { channel }
 
 fn risk_at(slope: F64) -> Risk { risk(Gradient { slope, spot: Spot.at(48, 0) }) }
 

@@ -1,6 +1,6 @@
 // The check that the water doesn't carry the soil away where it comes out at the surface.
+import ../results { Gradient }
 import ./grade { Grade }
-import ./results { Gradient }
 
 // Most soils are lifted at a gradient of about 1, and designers keep below a third of that.
 pub table Risk | grade: Grade {

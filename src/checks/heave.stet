@@ -1,8 +1,8 @@
 // The check that the water under the ground can't lift what lies on it.
-import ./design { Cell }
+import ../design { Cell }
+import ../field { Field }
+import ../grid { Column, Spot }
 import ./factor { Factor }
-import ./field { Field }
-import ./grid { Column, Spot }
 
 // The meters of head that each meter of ground holds down.
 pub const soil_holds = 1.0
