@@ -5,6 +5,7 @@ import ./design { Design }
 import ./editor { Action, Editor }
 import ./export
 import ./export_file
+import ./ranking { Group }
 import ./shelf { Shelf }
 import ./shelf_file
 import ./study { Study }
@@ -32,8 +33,8 @@ pub data App {
   // What the file held when it was last read or written.
   saved: Frozen<List<Entry>> = Frozen.of([]),
   is_comparing: Bool = false,
-  is_comparing_safety: Bool = false,  // in place of the four figures
-  selected: Size = 0,                 // a position in `compared()`
+  group: Group = :figures,  // the measures that are compared
+  selected: Size = 0,       // a position in `compared()`
   typed_name: Text = "",
   question: Question? = none,
   // A message about the last thing that the user did.
@@ -110,7 +111,7 @@ pub fn App.compared(self) -> List<Entry> {
 }
 
 pub fn App.start_comparing(edit self, path: Path) {
-  (@is_comparing, @is_comparing_safety, @selected) = (true, false, 0)
+  (@is_comparing, @group, @selected) = (true, :figures, 0)
   @notice.clear()
   _ = @reload(path)
 }

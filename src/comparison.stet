@@ -4,73 +4,89 @@ import extra/tui { Style }
 import ./app { App, Entry }
 import ./hints
 import ./picture
-import ./ranking { Measure }
+import ./ranking { Group, Measure }
 import ./verdict
 import ./wording
 
-const levels_width = 9
-const verdict_width = 8
-
 const leading_columns: List<ui.TableColumn> = [
   ui.TableColumn { title: "Design" },
-  ui.TableColumn { title: "Levels", width: :fixed(levels_width), align: :right },
-  ui.TableColumn { title: "Verdict", width: :fixed(verdict_width) },
+  ui.TableColumn { title: "Levels", width: :fixed(9), align: :right },
+  ui.TableColumn { title: "Verdict", width: :fixed(8) },
 ]
 
 const most_rows = 10
 
+table units(group: Group) -> Str {
+  :figures => "Leakage is in m³/day/m, uplift in kN/m and levels in m."
+  :safety  => "Heave and sliding are factors of safety. Levels are in m."
+}
+
 pub fn show(edit state: App, path: Path) {
   entries = state.compared()
-  (measures, units, other_measures) = if state.is_comparing_safety {
-    (
-      ranking.safety_measures,
-      "Heave and sliding are factors of safety. Levels are in m.",
-      "figures",
-    )
-  } else {
-    (ranking.flow_measures, "Leakage is in m³/day/m, uplift in kN/m and levels in m.", "safety")
-  }
+  ui.with_size((width, _) => lay_out(edit state, entries, width))
+  take_keys(edit state, path, entries)
+}
 
-  ui.label("{units} * marks the best.", style: Style { dim: true })
+// The table takes the arrow keys itself, so this may move the selection.
+fn lay_out(edit state: App, entries: [Entry], width: Size) {
+  measures = state.group.measures
+  ui.label("{units(state.group)} * marks the best.", style: Style { dim: true })
 
   // The table and the picture get only the rows that the lines around them leave.
-  var is_name_cut = false
-  ui.with_size((columns, rows) => {
-    state.selected = table_of(entries, measures, state.selected, rows)
+  ui.with_size((_, rows) => {
+    state.selected = select_in_table(entries, measures, state.selected, rows)
     shown = entries[state.selected]
-    is_name_cut = tui.display_width(shown.name) > room_for_name(measures, columns)
     ui.canvas((edit frame) => picture.draw_study(edit frame, shown.study.value, state.coloring))
   })
 
-  chosen = entries[state.selected]
-  lines_under_picture(if is_name_cut { chosen.name } else { "" }, remarks(state.notice, entries))
+  name = entries[state.selected].name
+  is_cut = tui.display_width(name) > room_for_name(measures, width)
+  lines_under_picture(if is_cut { name } else { none }, remarks(state.notice, entries))
   hints.line([
     ("↑↓", "select"),
     ("Enter", "open"),
     ("d", "delete"),
     ("e", "export"),
-    ("f", other_measures),
+    ("f", state.group.other().title),
     ("v", "view"),
     ("Esc", "back"),
     ("q", "quit"),
   ])
+}
 
+fn take_keys(edit state: App, path: Path, entries: [Entry]) {
+  chosen = entries[state.selected]
   if ui.is_pressed(:char('j')) { state.selected = min(state.selected + 1, entries.size - 1) }
   if ui.is_pressed(:char('k')) { state.selected = max(state.selected - 1, 0) }
-  if ui.is_pressed(:char('f')) { state.is_comparing_safety = not state.is_comparing_safety }
+  if ui.is_pressed(:char('f')) { state.group = state.group.other() }
   if ui.is_pressed(:char('e')) { state.ask_where_to_export() }
   if ui.is_pressed(:enter) { state.open(path, chosen.plan()) }
   if state.selected > 0 and ui.is_pressed(:char('d')) { state.question = :delete(chosen) }
   if ui.is_pressed(:escape) or ui.is_pressed(:char('c')) { state.stop_comparing() }
 }
 
-fn table_of(entries: [Entry], measures: [Measure], selected: Size, room: Size) -> Size {
-  columns = leading_columns + measures.map(measure => ui.TableColumn {
+fn columns_for(measures: [Measure]) -> List<ui.TableColumn> {
+  leading_columns + measures.map(measure => ui.TableColumn {
     title: measure.title,
     width: :fixed(measure.width),
     align: :right,
   })
+}
 
+// The name's column fills what the others leave, with a gap before each of those, and a scroll bar
+// after the last.
+fn room_for_name(measures: [Measure], table_width: Size) -> Int {
+  taken = columns_for(measures)[1..].sum(column => {
+    :fixed(width) = column.width else panic("only the name's column has no fixed width")
+    1 + width
+  })
+
+  table_width - taken - 1
+}
+
+// Draws the table in at most `room` rows, and returns the row that's now selected.
+fn select_in_table(entries: [Entry], measures: [Measure], selected: Size, room: Size) -> Size {
+  columns = columns_for(measures)
   all_results = entries.map(entry => entry.study.results)
   height: ui.Length = :fixed(min(1 + min(entries.size, most_rows), room))
   ui.table_list("designs", columns, entries.size, selected, height: height, (row, column) => {
@@ -89,12 +105,6 @@ fn table_of(entries: [Entry], measures: [Measure], selected: Size, room: Size) -
   })
 }
 
-// What the other columns leave, with a gap before each, and a scroll bar after the last.
-fn room_for_name(measures: [Measure], columns: Size) -> Int {
-  widths = [levels_width, verdict_width] + measures.map(measure => Int(measure.width))
-  columns - widths.sum(width => 1 + width) - 1
-}
-
 fn verdict_cell(entry: Entry) {
   given = verdict.of(entry.study.results) else return ui.label("")
   ui.label(wording.word(given.grade), style: Style { color: wording.color(given.grade) })
@@ -106,14 +116,17 @@ fn levels(entry: Entry) -> Text {
 
 // The name has no caption, so that it can be as wide as the terminal. With nothing to say there's a
 // blank line, so that the picture doesn't jump when there is.
-fn lines_under_picture(name: Str, said: [Str]) {
-  if not name.is_empty() or said.is_empty() { ui.label(name, style: Style { bold: true }) }
+fn lines_under_picture(whole_name: Str?, said: [Str]) {
+  if whole_name is not none or said.is_empty() {
+    ui.label(whole_name else "", style: Style { bold: true })
+  }
+
   for remark in said { ui.label(remark, style: Style { color: :yellow }) }
 }
 
 // A notice never hides the warning.
 fn remarks(notice: Str, entries: [Entry]) -> List<Str> {
-  if entries.any(entry => levels(entry) != levels(entries[0])) {
+  if levels_differ(entries) {
     warning = "The water levels differ, so these figures aren't like for like."
     return if notice.is_empty() { [warning] } else { [warning, notice] }
   }
@@ -124,4 +137,11 @@ fn remarks(notice: Str, entries: [Entry]) -> List<Str> {
   }
 
   []
+}
+
+fn levels_differ(entries: [Entry]) -> Bool {
+  first = entries[0].plan()
+  entries.any(entry => {
+    entry.plan().reservoir != first.reservoir or entry.plan().tailwater != first.tailwater
+  })
 }

@@ -54,6 +54,6 @@ fn fields_of(entry: Entry) -> List<Text> {
     if verdict.of(found) is some(given) { wording.word(given.grade) } else { "" },
   ]
 
-  measures = ranking.flow_measures + ranking.safety_measures
+  measures = ranking.Group.figures.measures + ranking.Group.safety.measures
   leading + measures.map(measure => measure.text_for(found))
 }

@@ -118,7 +118,7 @@ test "the question takes every key, and afterward the table has them again" {
   _ = screen_after("sa\r+sb\r")
   var run = Driver.start()
   expect run.press("cjejkdfvcqe?\x1b[B\r\x1b[A").contains("Exported 3 rows to jkdfvcqe?.")
-  expect run.state.selected == 0 and not run.state.is_comparing_safety
+  expect run.state.selected == 0 and run.state.group is :figures
 }
 
 test "e does nothing on the board" { expect screen_after("e") == screen_after("") }

@@ -14,9 +14,15 @@ pub table Measure | title: Str           | width: Size | is_more_better: Bool {
   safe_level      | "Highest safe level" | 21          | true
 }
 
-// The comparison shows one of these at a time.
-pub const flow_measures: List<Measure> = [:leakage, :uplift, :exit, :drain]
-pub const safety_measures: List<Measure> = [:heave, :sliding, :safe_level]
+// The comparison shows one group at a time.
+pub table Group | title: Str | measures: [Measure] {
+  figures       | "figures"  | [:leakage, :uplift, :exit, :drain]
+  safety        | "safety"   | [:heave, :sliding, :safe_level]
+}
+
+pub fn Group.other(self) -> Group {
+  if self is :figures { :safety } else { :figures }
+}
 
 // It's none if the figure can't be compared: it isn't final, it leaves out some of the base, or no
 // level is safe.
