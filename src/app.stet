@@ -3,6 +3,7 @@ import io
 import unicode
 import ./design { Design }
 import ./editor { Action, Editor }
+import ./entry { Entry }
 import ./export
 import ./export_file
 import ./ranking { Group }
@@ -11,11 +12,6 @@ import ./shelf_file
 import ./study { Study }
 import ./tiles { Coloring }
 import ./wording
-
-// A saved design, with its results.
-pub data Entry { name: Text, study: Frozen<Study> }
-
-pub fn Entry.plan(self) -> read Design { @study.settled.plan }
 
 // What a dialog is asking or showing.
 pub type Question =
@@ -35,7 +31,9 @@ pub data App {
   is_comparing: Bool = false,
   group: Group = :figures,  // the measures that are compared
   selected: Size = 0,       // a position in `compared()`
-  typed_name: Text = "",
+  // What has been typed in answer to each of the two questions that ask for a name.
+  design_name: Text = "",
+  export_name: Text = "",
   question: Question? = none,
   // A message about the last thing that the user did.
   notice: Text = "",
@@ -74,8 +72,8 @@ pub fn App.would_lose_work(edit self, path: Path) -> Bool {
   not is_readable or @looks_unsaved()
 }
 
-pub fn App.ask_for_name(edit self) {
-  @typed_name.clear()
+pub fn App.ask_name_to_save(edit self) {
+  @design_name.clear()
   @question = :name_to_save
 }
 
@@ -89,9 +87,9 @@ pub fn App.suggested_name(self) -> Text {
 // `expendable` is the design of the same name that the user has agreed to replace.
 pub fn App.save(edit self, path: Path, expendable: Design?) {
   @question = none
-  typed = Text(unicode.trim(@typed_name))
-  @typed_name = if typed.is_empty() { @suggested_name() } else { typed }
-  latest = shelf_file.set(path, @typed_name, @editor.plan(), expendable) catch e {
+  typed = Text(unicode.trim(@design_name))
+  @design_name = if typed.is_empty() { @suggested_name() } else { typed }
+  latest = shelf_file.set(path, @design_name, @editor.plan(), expendable) catch e {
     match e {
       shelf.Taken(taken) => @question = :replace(taken.by)
       shelf.Damaged(damage) => @notice = "Not saved, as the file is damaged: {damage.reason}"
@@ -102,7 +100,7 @@ pub fn App.save(edit self, path: Path, expendable: Design?) {
   }
 
   @saved = entries_of(latest)
-  @notice = "Saved as {@typed_name}."
+  @notice = "Saved as {@design_name}."
 }
 
 // The design that's being drawn, and then those that are saved.
@@ -163,9 +161,9 @@ pub fn App.delete(edit self, path: Path, entry: Entry) {
 }
 
 // The last export's message is cleared, so that it can't be taken for this one's.
-pub fn App.ask_where_to_export(edit self) {
+pub fn App.ask_name_to_export(edit self) {
   @notice.clear()
-  @typed_name.clear()
+  @export_name.clear()
   @question = :name_to_export
 }
 
@@ -179,12 +177,12 @@ pub fn App.export(edit self, shelf_path: Path) {
   claim identical(self, App { ..old self, question: none, notice: @notice })
 
   @question = none
-  typed = unicode.trim(@typed_name)
+  typed = unicode.trim(@export_name)
   name = if typed.is_empty() { export_file.default_name } else { typed }
   entries = @compared()
   export_file.write(name, export.to_csv(entries), shelf_path) catch e {
     @notice = match e {
-      export_file.HoldsDesigns(_) => "Not exported: that file is for saved designs ({name})"
+      export_file.OwnShelf(_) => "Not exported: that file is for saved designs ({name})"
       export_file.NotAnExport(_) => "Not exported: that file isn't an earlier export ({name})"
       io.Error(problem) => "Not exported: {wording.file_error(problem)}"
     }

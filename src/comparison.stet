@@ -1,7 +1,8 @@
 // The screen that sets the saved designs side by side, over a picture of the one that's selected.
 import extra/term_ui as ui
 import extra/tui { Style }
-import ./app { App, Entry }
+import ./app { App }
+import ./entry { Entry }
 import ./hints
 import ./picture
 import ./ranking { Group, Measure }
@@ -59,7 +60,7 @@ fn take_keys(edit state: App, path: Path, entries: [Entry]) {
   if ui.is_pressed(:char('j')) { state.selected = min(state.selected + 1, entries.size - 1) }
   if ui.is_pressed(:char('k')) { state.selected = max(state.selected - 1, 0) }
   if ui.is_pressed(:char('f')) { state.group = state.group.other() }
-  if ui.is_pressed(:char('e')) { state.ask_where_to_export() }
+  if ui.is_pressed(:char('e')) { state.ask_name_to_export() }
   if ui.is_pressed(:enter) { state.open(path, chosen.plan()) }
   if state.selected > 0 and ui.is_pressed(:char('d')) { state.question = :delete(chosen) }
   if ui.is_pressed(:escape) or ui.is_pressed(:char('c')) { state.stop_comparing() }

@@ -1,6 +1,6 @@
 // The questions that are asked in a box over the screen.
 import extra/term_ui as ui
-import ./app { App }
+import ./app { App, Question }
 import ./export_file
 import ./help
 import ./shelf_file
@@ -18,16 +18,22 @@ pub fn show(edit state: App, path: Path) {
 
   question = state.question else return
   match question {
-    :name_to_save => if ask_name(edit state, "Save the design as", state.suggested_name()) {
-      state.save(path, none)
+    :name_to_save => {
+      suggested = state.suggested_name()
+      if ask_name(edit state.question, edit state.design_name, "Save the design as", suggested) {
+        state.save(path, none)
+      }
     }
-    :name_to_export => if ask_name(edit state, "Export to the file", export_file.default_name) {
-      state.export(path)
+    :name_to_export => {
+      suggested = export_file.default_name
+      if ask_name(edit state.question, edit state.export_name, "Export to the file", suggested) {
+        state.export(path)
+      }
     }
     :replace(had) => if confirm(
       edit state,
       "Replace",
-      "A saved design is named {state.typed_name}.",
+      "A saved design is named {state.design_name}.",
     ) {
       state.save(path, had.value)
     }
@@ -43,11 +49,11 @@ pub fn show(edit state: App, path: Path) {
 }
 
 // Returns true when the user presses Enter. Esc closes the dialog.
-fn ask_name(edit state: App, title: Str, placeholder: Str) -> Bool {
+fn ask_name(edit question: Question?, edit typed: Text, title: Str, placeholder: Str) -> Bool {
   var is_entered = false
   ui.dialog("name", title, () => {
-    is_entered = ui.text_input("name", edit state.typed_name, placeholder: placeholder)
-    if ui.is_pressed(:escape, help: "cancel") { state.question = none }
+    is_entered = ui.text_input("name", edit typed, placeholder: placeholder)
+    if ui.is_pressed(:escape, help: "cancel") { question = none }
     ui.key_help()
   })
 

@@ -1,24 +1,24 @@
 // The comparison as CSV, for a spreadsheet.
 import csv
-import ./app { Entry }
-import ./ranking
+import ./entry { Entry }
+import ./ranking { Measure }
 import ./verdict
 import ./wording
 
-const header: List<Text> = [
-  "design",
-  "reservoir_m",
-  "tailwater_m",
-  "verdict",
-  "leakage_m3_day_m",
-  "uplift_kn_m",
-  "exit_gradient",
-  "drain_gradient",
-  "heave",
-  "sliding",
-  "highest_safe_level_m",
-]
+table heading(measure: Measure) -> Str {
+  :leakage    => "leakage_m3_day_m"
+  :uplift     => "uplift_kn_m"
+  :exit       => "exit_gradient"
+  :drain      => "drain_gradient"
+  :heave      => "heave"
+  :sliding    => "sliding"
+  :safe_level => "highest_safe_level_m"
+}
 
+// The header and each row both end with every measure, in `Measure.all`'s order. An earlier export
+// is known by its header, so changing that would stop it from being replaced.
+const leading_headings: List<Text> = ["design", "reservoir_m", "tailwater_m", "verdict"]
+const header: List<Text> = leading_headings + Measure.all.map(measure => Text(heading(measure)))
 const header_line: Text = header.join(",")
 
 // Whether a file's first line is the header. A spreadsheet may have changed how lines end.
@@ -54,6 +54,5 @@ fn fields_of(entry: Entry) -> List<Text> {
     if verdict.of(found) is some(given) { wording.word(given.grade) } else { "" },
   ]
 
-  measures = ranking.Group.figures.measures + ranking.Group.safety.measures
-  leading + measures.map(measure => measure.text_for(found))
+  leading + Measure.all.map(measure => measure.text_for(found))
 }

@@ -7,10 +7,10 @@ import ./shelf_file
 
 pub const default_name = "comparison.csv"
 
-// The file is the one that this run saves its designs in.
-pub data HoldsDesigns {}
+// The file is the one that this run saves its designs in, even if it's missing or empty.
+pub data OwnShelf {}
 
-// The file holds something else, which an export would destroy.
+// The file holds something that an export would destroy, such as notes or other designs.
 pub data NotAnExport {}
 
 // Replaces the file whole, or fails. `name` is what the user typed, and may lead anywhere.
@@ -21,7 +21,7 @@ pub fn write(name: Str, contents: Str, shelf_path: Path) {
 
   // This run's own file may be missing or empty now, but it's where the next design is saved.
   // `is_within` wouldn't follow a link to a file that's missing.
-  if io.is_within(resolve_link(path), resolve_link(shelf_path)) { fail HoldsDesigns {} }
+  if io.is_within(resolve_link(path), resolve_link(shelf_path)) { fail OwnShelf {} }
 
   // An update takes turns with other runs' saves, so none can come between the look and the write.
   io.update(path, wait: shelf_file.time_to_wait, had => replacement(had, contents))

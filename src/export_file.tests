@@ -111,8 +111,8 @@ test "this run's file of designs is refused by any name, whatever it holds" {
 
   name =
     each("designs.json", "./designs.json", "reports/../designs.json", "/here/designs.json", "link")
-  expect write(name, "new", own) fails HoldsDesigns {}
-  expect write(name, "new", "link") fails HoldsDesigns {}
+  expect write(name, "new", own) fails OwnShelf {}
+  expect write(name, "new", "link") fails OwnShelf {}
   expect Fs.files.get("designs.json")?.utf8() == had
 }
 

@@ -3,7 +3,8 @@ import ./checks/factor { Factor }
 import ./results { Results }
 import ./wording
 
-// The widths leave a name 16 characters and an ellipsis at 80 columns.
+// The widths leave a name 16 characters and an ellipsis at 80 columns. An export has a field for
+// each measure, in this order.
 pub table Measure | title: Str           | width: Size | is_more_better: Bool {
   leakage         | "Leakage"            | 9           | false
   uplift          | "Uplift"             | 10          | false

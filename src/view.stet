@@ -57,7 +57,7 @@ fn drawing_board(edit state: App, path: Path) {
   ])
 
   if ui.is_pressed(:char('f')) { state.question = :working }
-  if ui.is_pressed(:char('s')) { state.ask_for_name() }
+  if ui.is_pressed(:char('s')) { state.ask_name_to_save() }
   if ui.is_pressed(:char('c')) { state.start_comparing(path) }
   if ui.is_pressed(:char('n')) { state.open(path, Design.on(:sand)) }
   ui.on_event(event => {
