@@ -44,6 +44,10 @@ pub const dam_height_cm = 1000
 // The height of a water's surface above the ground, in centimeters.
 pub type Level = Int where 0 <= it <= dam_height_cm
 
+// The keys move a water by this much. The highest safe level is sought in the same steps, so that
+// the user can set the reservoir to it.
+pub const level_step_cm = 50
+
 // The first and last columns that the dam stands on. Each water has at least a column of bed.
 pub data Dam { heel: Column, toe: Column } where 0 < heel <= toe < grid.columns - 1
 

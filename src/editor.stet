@@ -1,10 +1,8 @@
 // The design that is being drawn, and all that the user can do to it. It knows nothing about keys
 // or the screen.
-import ./design { Brush, Dam, Design, Level, Water }
+import ./design { Brush, Dam, Design, Level, Water, level_step_cm }
 import ./grid { Side, Spot }
 import ./study { Study }
-
-const level_step_cm = 50
 
 pub type Action =
   | move(Side)
@@ -89,21 +87,21 @@ fn Editor.change_to(edit self, plan: Design) {
   if plan == @plan() { return }
   @past.push(Frozen.of(@plan()))
   @future.clear()
-  @show(plan)
+  @study_anew(plan)
 }
 
-fn Editor.show(edit self, plan: Design) { @study = Frozen.of(Study.of(plan)) }
+fn Editor.study_anew(edit self, plan: Design) { @study = Frozen.of(Study.of(plan)) }
 
 fn Editor.undo(edit self) {
   earlier = @past.pop() else fail Refusal.nothing_to_undo
   @future.push(Frozen.of(@plan()))
-  @show(earlier.value)
+  @study_anew(earlier.value)
 }
 
 fn Editor.redo(edit self) {
   later = @future.pop() else fail Refusal.nothing_to_redo
   @past.push(Frozen.of(@plan()))
-  @show(later.value)
+  @study_anew(later.value)
 }
 
 // The cursor stops at the edge of the ground. The pen paints only the cells that it enters.

@@ -79,10 +79,14 @@ pub fn draw(edit frame: Frame, drawing: Editor, coloring: Coloring) {
   }
 }
 
+// The row of ground that's kept in the middle when there's no cursor to follow. It's 6 to 8 m deep,
+// so a picture that's cut short shows the shallow ground, and loses the sky and the deep ground.
+const focus_row = 3
+
 // Draws a design by itself. If it doesn't all fit, this shows the ground under the dam.
 pub fn draw_study(edit frame: Frame, shown: Study, coloring: Coloring) {
   dam = shown.settled.plan.dam
-  layout = Layout.of(frame, Spot.at((dam.heel + dam.toe) / 2, 3))
+  layout = Layout.of(frame, Spot.at((dam.heel + dam.toe) / 2, focus_row))
   draw_section(edit frame, layout, shown, coloring, Set())
 }
 

@@ -31,7 +31,7 @@ fn Measure.value(self, found: Results) -> F64? {
   figures = try found.final
   match self {
     :leakage => figures.leakage
-    :uplift => if figures.uplift.unread == 0 { figures.uplift.force } else { none }
+    :uplift => figures.uplift.whole()
     :exit => figures.exit?.slope else 0.0
     :drain => figures.drain?.slope else 0.0
     :heave => rank_of(figures.heave.factor)

@@ -47,7 +47,7 @@ fn figure_runs(figures: Figures) -> List<Run> {
     strong(wording.amount(figures.leakage)),
     Run { text: " m³/day/m  Uplift " },
     strong(wording.uplift(figures.uplift)),
-    Run { text: if figures.uplift.force is none { "" } else { " kN/m" } },
+    Run { text: wording.uplift_unit(figures.uplift) },
   ] + exit_runs(figures.exit)
 }
 

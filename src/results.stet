@@ -23,6 +23,11 @@ pub fn Balance.agrees(self) -> Bool {
 // has no reading. Those are left out of `force`, which is none if that leaves nothing.
 pub data Uplift { force: F64?, unread: Size }
 
+// The force, unless it leaves out any of the base.
+pub fn Uplift.whole(self) -> F64? {
+  if @unread == 0 { @force } else { none }
+}
+
 // The meters of head that are lost for each meter of travel, and the cell where that happens.
 pub data Gradient { slope: F64, spot: Spot }
 

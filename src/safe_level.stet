@@ -2,13 +2,11 @@
 import ./checks/exit_gradient
 import ./checks/heave
 import ./checks/sliding
-import ./design { Design, Level }
+import ./design { Design, Level, level_step_cm }
 import ./field { Field }
 import ./results
 import ./study { Study }
 import ./verdict
-
-const step_cm = 50
 
 spec fn is_tried(plan: Design, level: Level) -> Bool { level % 50 == 0 and level >= plan.tailwater }
 
@@ -25,8 +23,8 @@ pub fn highest(settled: Field) -> Level? {
   }
 
   var trial = copy settled
-  for steps in reverse 0..=design.dam_height_cm / step_cm {
-    level = steps * step_cm
+  for steps in reverse 0..=design.dam_height_cm / level_step_cm {
+    level = steps * level_step_cm
     if level < settled.plan.tailwater { break }
     trial = trial.with_reservoir(level)
     if is_safe(trial) { return level }

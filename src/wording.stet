@@ -31,6 +31,11 @@ pub fn uplift(push: Uplift) -> Text {
   "{force.to_fixed(0)}{if push.unread > 0 { "+" } else { "" }}"
 }
 
+// What follows `uplift`'s text in a sentence. "no reading" takes no unit.
+pub fn uplift_unit(push: Uplift) -> Str {
+  if push.force is none { "" } else { " kN/m" }
+}
+
 pub fn sliding(found: Sliding) -> Text { (found.factor else return "no reading").text() }
 
 pub fn safe_level(highest: Level?) -> Text { level(highest else return "none") }

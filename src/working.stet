@@ -84,11 +84,10 @@ fn sliding_steps(plan: Design, figures: Figures) -> List<Text> {
   (found, uplift) = (figures.sliding, figures.uplift)
   high = wording.level(max(plan.reservoir, plan.tailwater))
   low = wording.level(min(plan.reservoir, plan.tailwater))
-  unit = if uplift.force is none { "" } else { " kN/m" }
   gap = if uplift.unread == 0 { "" } else { ", with {uplift.unread} m of base cut off" }
   [
     "Weight {found.weight.to_fixed(0)} kN/m = {dam_weight} × {sliding.base_length(plan)} m of base",
-    "Uplift {wording.uplift(uplift)}{unit}{gap}",
+    "Uplift {wording.uplift(uplift)}{wording.uplift_unit(uplift)}{gap}",
     "Thrust {wording.amount(found.thrust)} kN/m = ½ × {water_weight} × ({high}² − {low}²)",
     "Factor = {friction} × (weight − uplift) ÷ thrust",
   ]

@@ -16,11 +16,10 @@ pub fn check(plan: Design, uplift: Uplift) -> Sliding {
   weight = dam_weight * F64(base_length(plan))
   squares_cm = (plan.reservoir * plan.reservoir - plan.tailwater * plan.tailwater).abs()
   thrust = water_weight / 2.0 * F64(squares_cm) / 10_000.0
-  whole_uplift = if uplift.unread == 0 { uplift.force } else { none }
   Sliding {
     weight,
     thrust,
-    factor: whole_uplift.map(force => Factor.of(friction * (weight - force), thrust)),
+    factor: uplift.whole().map(force => Factor.of(friction * (weight - force), thrust)),
   }
 }
 
