@@ -1,4 +1,5 @@
 // The board as a whole, and the lines that view.stet draws itself.
+import io
 import system { FakeDisk }
 import ./driver { Driver, path, screen_after }
 import ./shelf_file
@@ -97,6 +98,27 @@ test "a key that means nothing leaves the message, and a move replaces it" {
 
 test "any size can be drawn" (columns: u8, rows: u8) {
   _ = screen_after("bHJ", (columns, rows / 2))
+}
+
+test "README.md's example runs as shown" {
+  var run = Driver.start()
+  first = run.press("").lines()
+  expect first[18].starts_with(" MARGINAL: exit gradient ")
+  expect first[19] == "Leakage 23.5 m³/day/m  Uplift 678 kN/m  Exit gradient 0.471 marginal"
+
+  walled = run.press("s\rpJJp").lines()
+  expect walled[18].starts_with(" SAFE ")
+  expect walled[19] == "Leakage 14.6 m³/day/m  Uplift 1084 kN/m  Exit gradient 0.092 safe"
+
+  levels = run.press("cf").lines()
+  expect levels[2].ends_with("*9.5") and levels[3].ends_with(" 5.5")
+
+  _ = run.press("e\rqy")
+  expect run.session.has_quit()
+  expect io.read_text("comparison.csv").lines()[1..] == [
+    "(being drawn),8.0,1.0,safe,14.6,1084,0.092,none,7.06,2.48,9.5",
+    "design 1,8.0,1.0,marginal,23.5,678,0.471,none,3.11,3.00,5.5",
+  ]
 }
 
 const every_key = "hjklHJKL123456 xpbr+-[]<>uUnvfscde?qy\r\x1b\t"
