@@ -91,20 +91,26 @@ test "a design that another run has changed isn't deleted unseen" {
   expect run.state.compared()[1].plan().reservoir == 850
 }
 
-test "however long the path, each failure to use the file says why" (length: u8) {
+// Puts a folder where the file should be, and tries each thing that uses the file.
+fn check_failures_say_why(file: Path) {
   _ = screen_after("sa\r")
-  name = "x".repeat(1 + length % 200)
-  file: Path = each(
-    "courses/{name}/dams.json",
-    "courses/embankment-dams/spring-2027/week-3/group-b/second-attempt/dams.json",
-  )
-
   io.make_folders(file)
 
   (keys, message) = each(("+s\r", "Not saved: "), ("c", "Can't read"), ("cjdy", "Not deleted"))
   var run = Driver { ..Driver.start(), file }
   screen = run.press(keys)
   expect screen.lines().any(line => line.starts_with(message) and line.contains("it's a folder"))
+}
+
+test "however long the path, each failure to use the file says why" (length: u8) {
+  name = "x".repeat(1 + length % 200)
+  check_failures_say_why("courses/{name}/dams.json")
+}
+
+test "they do for a path of many folders too" {
+  check_failures_say_why(
+    "courses/embankment-dams/spring-2027/week-3/group-b/second-attempt/dams.json"
+  )
 }
 
 test "a file that's damaged while the program runs is reported, and left alone" {
